@@ -1,0 +1,86 @@
+import random
+
+const usual = Settings { min_samples: 8, damping: 0.25 }
+
+fn on_x_axis(id: Int, x: F64, damping: Fraction? = none) -> Start {
+  Start { id, position: Vector { x, y: 0.0, z: 0.0 }, damping }
+}
+
+fn spring(from_id: Int, to_id: Int, rtt_ms: springs.Latency, samples: Int = 8) -> Spring {
+  Spring { from_id, to_id, rtt_ms, samples }
+}
+
+fn relax(starts: [Start], all: [Spring], settings: Settings = usual) -> List<Outcome> {
+  var round = Round(starts)
+  for one in all { round.add(one) }
+  round.outcomes(settings)
+}
+
+fn xs(outcomes: [Outcome]) -> Text {
+  outcomes.map(outcome => outcome.position.x.to_fixed(3)).join(" ")
+}
+
+// The spring is 80 ms too long, so each end's full step is 20 ms.
+test "an endpoint is damped until it has the minimum of samples" {
+  pair = [on_x_axis(1, 0.0), on_x_axis(2, 100.0)]
+  expect xs(relax(pair, [spring(1, 2, 20.0, samples: each(1, 7))])) == "5.000 95.000"
+  expect xs(relax(pair, [spring(1, 2, 20.0, samples: each(8, 9))])) == "20.000 80.000"
+}
+
+test "an endpoint's own damping takes the place of the server's" {
+  pair = [on_x_axis(1, 0.0, damping: 0.5), on_x_axis(2, 100.0, damping: 0.0)]
+  expect xs(relax(pair, [spring(1, 2, 20.0, samples: 7)])) == "10.000 100.000"
+  expect xs(relax(pair, [spring(1, 2, 20.0, samples: 8)])) == "20.000 80.000"
+}
+
+test "samples add up over an endpoint's springs, and forces are averaged" {
+  starts = [on_x_axis(1, 0.0), on_x_axis(2, 100.0), on_x_axis(3, 200.0), on_x_axis(4, 7.0)]
+  outcomes = relax(starts, [spring(1, 2, 20.0, samples: 4), spring(3, 1, 40.0, samples: 4)])
+  expect outcomes.map(outcome => outcome.samples) == [8, 4, 4, 0]
+  expect xs(outcomes) == "30.000 95.000 190.000 7.000"
+}
+
+test "an endpoint with no samples stays, even if there's no minimum" {
+  outcomes = relax([on_x_axis(1, 0.1)], [spring(1, 99, 5.0)], Settings { ..usual, min_samples: 0 })
+  expect outcomes == [Outcome { endpoint_id: 1, position: on_x_axis(1, 0.1).position, samples: 0 }]
+}
+
+test "the edge of the space stops an endpoint" {
+  pair = [on_x_axis(1, 99_999.0), on_x_axis(2, 99_000.0)]
+  expect xs(relax(pair, [spring(1, 2, 4999.0)])) == "100000.000 98000.000"
+}
+
+// Returns the largest error in any prediction, after so many rounds.
+fn worst_error(take first: List<Start>, all: [Spring], rounds: Int) -> F64 {
+  var starts = first
+  for _ in 0..rounds {
+    starts = relax(starts, all)
+      .map(outcome => Start { id: outcome.endpoint_id, position: outcome.position, damping: none })
+  }
+
+  var worst = 0.0
+  for one in all {
+    predicted = (starts[one.from_id].position - starts[one.to_id].position).length()
+    worst = max(worst, (predicted - one.rtt_ms).abs())
+  }
+
+  worst
+}
+
+test "endpoints that were placed on a line leave it to form a triangle" {
+  starts = [on_x_axis(0, 0.0), on_x_axis(1, 10.0), on_x_axis(2, 20.0)]
+  expect worst_error(starts, [spring(0, 1, 30.0), spring(1, 2, 30.0), spring(2, 0, 30.0)], 200)
+    < 0.01
+}
+
+// Most layouts settle in a few hundred rounds, but the last of these is slow to unfold. Springs
+// don't promise this of every layout, since a few come to rest with an error left.
+test "twenty sites that begin at the origin come to predict their latencies" {
+  var rng = random.new(each(0..5)), all = List<Spring>()
+  sites = List.filled_by(20, _ => Vector { x: rng.float(), y: rng.float(), z: rng.float() } * 200.0)
+  for a in 0..20 {
+    for b in 0..a { all.push(spring(a, b, (sites[a] - sites[b]).length())) }
+  }
+
+  expect worst_error(List.filled_by(20, id => on_x_axis(id, 0.0)), all, 3000) < 0.1
+}
