@@ -1,13 +1,28 @@
 // The operator hands out keys to agents and clients.
 import json { Json }
+import sql { Row }
 import server/auth
-import server/db { Tx }
+import server/db { Page, Tx }
 import server/http
+import server/owned
 import server/row
 import server/verbs { Verbs }
 import ./access { Operator, Role }
 
-pub fn add_routes(edit router: http.Router<Text>) { router.change("POST /keys", issue_key) }
+pub fn add_routes(edit router: http.Router<Text>) {
+  router.read("GET /keys", list_keys)
+  router.change("POST /keys", issue_key)
+  router.change("DELETE /keys/:id", delete_key)
+
+  // A token is never stored, so a retry can't be sent the same one. It gets a new one.
+  router.change("POST /keys/:id/token", replace_token, key: :ignored)
+}
+
+data ApiKey is Json, Row { id: Int, name: Text, role: Role }
+
+fn list_keys(operator: Operator, paging: owned.Wanted<100>) -> Page<ApiKey> {
+  db.page<ApiKey>(access.api_keys(operator), "id", paging.page())
+}
 
 type KeyName = Text where 1 <= it.char_count() <= 100
 type KeyRole = Role where it != :operator, "must be client or agent"
@@ -22,4 +37,14 @@ fn issue_key(operator: Operator, edit tx: Tx, new: NewKey) -> http.Response {
     """))
 
   http.json(201, json.object().put("id", id).finish()).with_token("token", token)
+}
+
+fn replace_token(operator: Operator, edit tx: Tx, id: Int) -> http.Response {
+  token = auth.new_token()
+  tx.must_change("update {access.api_keys(operator)} set token_hash = {token.hash} where id = {id}")
+  http.json_with_token(201, "token", token)
+}
+
+fn delete_key(operator: Operator, edit tx: Tx, id: Int) {
+  tx.must_change("delete from {access.api_keys(operator)} where id = {id}")
 }

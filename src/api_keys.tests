@@ -20,3 +20,24 @@ test "no key is an operator's" {
     expect operator().post("/keys", `{"name":"ann","role":"operator"}`).status() == 400
   })
 }
+
+test "the operator lists the keys, without their tokens" {
+  with_server(() => {
+    ann = add_key("ann", "agent")
+    expect operator().get("/keys").json_at("items") == `[{"id":1,"name":"ann","role":"agent"}]`
+    expect ann.get("/keys").status() == 403
+  })
+}
+
+// A key that still works gets 403 from the operator's routes, and one that doesn't gets 401.
+test "a token stops working once it's replaced, or its key is deleted" {
+  with_server(() => {
+    first = add_key("ann", "client")
+    expect first.post("/keys/1/token", "").status() == 403
+    second = with_token("ann", operator().post("/keys/1/token", "").text_at("token"))
+    expect first.get("/keys").status() == 401 and second.delete("/keys/1").status() == 403
+
+    expect operator().delete("/keys/1").status() == 204
+    expect second.get("/keys").status() == 401 and operator().delete("/keys/1").status() == 404
+  })
+}
