@@ -48,3 +48,10 @@ ApiKeys is tables.Shared {
 }
 
 pub fn api_keys(_: Operator) -> sql.Writable<ApiKeys, sql.Everyone> { ApiKeys.rows() }
+
+pub type Labels {}
+Labels is tables.Shared { name = "label" }
+
+pub fn labels() -> sql.Rows<Labels> { Labels.rows().read_only() }
+
+pub fn labels_to_declare(_: Operator) -> sql.Writable<Labels, sql.Everyone> { Labels.rows() }

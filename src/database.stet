@@ -20,5 +20,12 @@ pub Migrations is db.Schema {
           token_hash bytea not null unique)
         """,
     ),
+    db.step(
+      "create_label",
+      """
+        create table label (name text primary key, kind text not null);
+        insert into label values ('region', 'text'), ('role', 'text'), ('version', 'number')
+        """,
+    ),
   ]
 }

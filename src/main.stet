@@ -11,9 +11,11 @@ import server/http
 import ./access { Role }
 import ./api_keys
 import ./database
+import ./labels
 
 fn add_routes(edit router: http.Router<Text>) {
   api_keys.add_routes(edit router)
+  labels.add_routes(edit router)
   router.health("/healthz", () => true)
 }
 

@@ -2,6 +2,7 @@
 // and clock.
 import json
 import keys { FakeKeys }
+import sql
 import server/db { Schema }
 import server/scenarios { TestClient, as_user }
 import server/test_db
@@ -26,4 +27,6 @@ pub fn add_key(name: Str, role: Str) -> TestClient {
   with_token(name, operator().post("/keys", body).text_at("token"))
 }
 
-pub fn with_server(scene: fn()) { test_db.run(main.main, database.Migrations.steps, scene) }
+pub fn with_server(settings: [Str] = [], inserts: [Sql] = [], scene: fn()) {
+  test_db.run(main.main, database.Migrations.steps, settings: settings, inserts: inserts, scene)
+}

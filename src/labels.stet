@@ -1,0 +1,69 @@
+// The operator declares which labels there are. One can't be removed or change its kind, so a saved
+// rule or search keeps its meaning.
+import error
+import json { Json }
+import sql { Row }
+import server/db { Page, Tx }
+import server/http { SignedIn }
+import server/owned
+import server/verbs { Verbs }
+import ./access { Operator }
+
+pub fn add_routes(edit router: http.Router<Text>) {
+  router.read("GET /labels", list_labels)
+  router.change("PUT /labels/:name", declare_label)
+}
+
+const max_labels = 500
+
+pub type Kind = text | number | bool
+pub Kind is Json
+pub Kind is Row
+
+pub data Label is Json, Row { name: Text, kind: Kind }
+
+pub fn declared(edit tx: Tx) -> List<Label> {
+  tx.all<Label>("select name, kind from {access.labels()}")
+}
+
+fn list_labels(_: SignedIn<Text>, paging: owned.Wanted<max_labels>) -> Page<Label> {
+  db.page<Label>(access.labels(), "name", paging.page())
+}
+
+// An endpoint's own fields, and the words of the search language.
+const reserved: [Str] = [
+  "id", "agent_id", "name", "address", "labels", "damping", "position", "x", "y", "z", "samples",
+  "predicted_ms", "and", "or", "not", "in", "any", "true", "false", "null", "contains",
+  "starts_with", "like",
+]
+
+fn is_label_name(name: Str) -> Bool {
+  name.size <= 64
+    and name.get(0) is some('a'..='z')
+    and name.bytes.all(byte => byte is 'a'..='z' | '0'..='9' | '_')
+    and not reserved.has(name)
+}
+
+data Declaration is Json { kind: Kind }
+
+fn declare_label(operator: Operator, edit tx: Tx, name: Str, new: Declaration) {
+  error.check(
+    is_label_name(name),
+    "A label's name has up to 64 of a-z, 0-9 and _, begins with a letter, and isn't a reserved word.",
+  )
+
+  known = declared(edit tx)
+  if known.first_where(label => label.name == name) is some(label) {
+    if label.kind != new.kind {
+      fail error.conflict("A label's kind can't change.", code: "other_kind")
+    }
+
+    return
+  }
+
+  if known.size >= max_labels {
+    fail error.conflict("There can only be {max_labels} labels.", code: "quota")
+  }
+
+  tx.insert(access.labels_to_declare(operator), Label { name, kind: new.kind })
+}
