@@ -1,12 +1,15 @@
 // Who is calling, and which rows they may reach. A statement takes each table from one of these
 // functions, so a handler can't forget a rule.
 
+import error
 import json { Json }
 import keys
 import sql { Row }
 import server/auth
-import server/http { Staff }
+import server/db { Tx }
+import server/http { SignedIn, Staff }
 import server/tables
+import server/verbs
 
 // ## Callers
 
@@ -38,6 +41,24 @@ pub fn sign_in(request: http.SignInRequest, admin_token: keys.Key) -> auth.SignI
 
 pub type Operator = Staff<Text>
 
+pub check Agent { pub readonly key_id: Int }
+
+pub Agent is verbs.Caller<Text> {
+  checks = ["agent"]
+  fn admit(take by: SignedIn<Text>, _given: (), edit tx: Tx) -> Agent {
+    if by.role != Int(Role.agent) { fail error.forbidden("Only an agent's key can do this.") }
+    Agent { key_id: stored_key(edit tx, by).id }
+  }
+}
+
+data StoredKey is Row { id: Int }
+
+// It's read again in the request's transaction, since it may have been deleted since sign-in.
+fn stored_key(edit tx: Tx, caller: SignedIn<Text>) -> StoredKey {
+  id = caller.id.to_int() else panic("only the operator has no stored key")
+  tx.find<StoredKey>(ApiKeys.rows(), id) else fail error.new(401, code: "key_deleted")
+}
+
 // ## Tables
 
 pub type ApiKeys {}
@@ -55,3 +76,15 @@ Labels is tables.Shared { name = "label" }
 pub fn labels() -> sql.Rows<Labels> { Labels.rows().read_only() }
 
 pub fn labels_to_declare(_: Operator) -> sql.Writable<Labels, sql.Everyone> { Labels.rows() }
+
+pub type Endpoints {}
+
+// x, y and z are where it was placed.
+Endpoints is tables.Shared {
+  name = "endpoint"
+  fixed = ["agent_id", "x", "y", "z"]
+}
+
+pub fn Agent.endpoints(self) -> sql.Writable<Endpoints, sql.Everyone> {
+  Endpoints.rows().restrict_to("agent_id = {@key_id}")
+}

@@ -27,5 +27,21 @@ pub Migrations is db.Schema {
         insert into label values ('region', 'text'), ('role', 'text'), ('version', 'number')
         """,
     ),
+    db.step(
+      "create_endpoint",
+      """
+        create table endpoint (
+          id bigserial primary key,
+          agent_id bigint not null references api_key on delete cascade,
+          name text not null,
+          address text not null,
+          labels jsonb not null,
+          damping float8,
+          x float8 not null,
+          y float8 not null,
+          z float8 not null,
+          unique (agent_id, name))
+        """,
+    ),
   ]
 }

@@ -67,3 +67,36 @@ fn declare_label(operator: Operator, edit tx: Tx, name: Str, new: Declaration) {
 
   tx.insert(access.labels_to_declare(operator), Label { name, kind: new.kind })
 }
+
+// ## An endpoint's labels
+
+type TextValue = Text where it.char_count() <= 200
+
+// It's kept exactly. The database writes an exponent out in full, so that could be of any size.
+type NumberValue = json.Number
+  where it.source.size <= 40 and not it.source.lower_ascii().has('e'),
+    "must have at most 40 characters, and no exponent"
+
+pub type Value = text(TextValue) | number(NumberValue) | bool(Bool)
+pub Value is Json { tag = :untagged }
+
+pub type Values = Map<Text, Value>
+
+fn Value.kind(self) -> Kind {
+  match self {
+    :text(_) => :text
+    :number(_) => :number
+    :bool(_) => :bool
+  }
+}
+
+// A value of the wrong kind would count as missing, and so get past a rule like `not version < 3`.
+pub fn check_values(known: [Label], values: Values) {
+  for name, value in values {
+    label = known.first_where(label => label.name == name)
+      else fail error.with_field(error.bad_request("isn't a declared label"), "labels.{name}")
+    if value.kind() != label.kind {
+      fail error.with_field(error.bad_request("must be of the kind {label.kind}"), "labels.{name}")
+    }
+  }
+}

@@ -11,11 +11,13 @@ import server/http
 import ./access { Role }
 import ./api_keys
 import ./database
+import ./endpoints
 import ./labels
 
 fn add_routes(edit router: http.Router<Text>) {
   api_keys.add_routes(edit router)
   labels.add_routes(edit router)
+  endpoints.add_routes(edit router)
   router.health("/healthz", () => true)
 }
 

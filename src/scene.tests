@@ -4,7 +4,7 @@ import json
 import keys { FakeKeys }
 import sql
 import server/db { Schema }
-import server/scenarios { TestClient, as_user }
+import server/scenarios { Reply, TestClient, as_user }
 import server/test_db
 import ./database
 import ./main
@@ -29,4 +29,14 @@ pub fn add_key(name: Str, role: Str) -> TestClient {
 
 pub fn with_server(settings: [Str] = [], inserts: [Sql] = [], scene: fn()) {
   test_db.run(main.main, database.Migrations.steps, settings: settings, inserts: inserts, scene)
+}
+
+// `fields` has any more members of the request's JSON.
+pub fn try_register(agent: TestClient, name: Str, fields: Str = "") -> Reply {
+  more = if fields.is_empty() { "" } else { ",{fields}" }
+  agent.post("/endpoints", "\{\"name\":\"{name}\",\"address\":\"{name}:80\"{more}}")
+}
+
+pub fn register(agent: TestClient, name: Str, fields: Str = "") -> Int {
+  try_register(agent, name, fields).int_at("id")
 }

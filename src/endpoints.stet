@@ -1,0 +1,90 @@
+// An agent registers its endpoints, and keeps them up to date. Another's get 404 here, as if they
+// didn't exist.
+import error
+import json { Json }
+import sql { Row }
+import server/db { Page, Tx }
+import server/http { Created }
+import server/owned
+import server/row
+import server/verbs { Verbs }
+import ./access { Agent }
+import ./labels
+import ./relaxation { Fraction }
+import ./space { Position }
+
+pub fn add_routes(edit router: http.Router<Text>) {
+  router.query("GET /endpoints", list_endpoints)
+  router.change("POST /endpoints", register)
+  router.query("GET /endpoints/:id", show_endpoint)
+  router.change("PUT /endpoints/:id", describe)
+  router.change("DELETE /endpoints/:id", deregister)
+}
+
+const max_per_agent = 10_000
+
+pub data Endpoint is Json, Row {
+  id: Int,
+  agent_id: Int,
+  name: Text,
+  address: Text,
+  labels: json.AsText<labels.Values>,
+  damping: Fraction?,
+  position: Position,
+}
+
+fn list_endpoints(agent: Agent, edit tx: Tx, paging: owned.Wanted<100>) -> Page<Endpoint> {
+  tx.page<Endpoint>(agent.endpoints(), "id", paging.page())
+}
+
+fn show_endpoint(agent: Agent, edit tx: Tx, id: Int) -> Endpoint {
+  error.found(tx.find<Endpoint>(agent.endpoints(), id))
+}
+
+type Name = Text where 1 <= it.char_count() <= 200
+type Address = Text where 1 <= it.char_count() <= 1000
+
+data NewEndpoint is Json {
+  name: Name,
+  address: Address,
+  labels: labels.Values = Map(),
+  damping: Fraction? = none,
+  position: Position = space.zero,
+}
+
+data Registered is Json, Row { id: Int }
+
+fn register(agent: Agent, edit tx: Tx, new: NewEndpoint) -> Created<Registered> {
+  labels.check_values(labels.declared(edit tx), new.labels)
+  if row.required(tx.one<Int>("select count(*) from {agent.endpoints()}")) >= max_per_agent {
+    fail error.conflict("A key can only have {max_per_agent} endpoints.", code: "quota")
+  }
+
+  added = tx.execute_one<Registered>("""
+    insert into {agent.endpoints()} (agent_id, name, address, labels, damping, x, y, z)
+    values (
+      {agent.key_id}, {new.name}, {new.address}, {json.AsText(new.labels)}, {new.damping},
+      {new.position.x}, {new.position.y}, {new.position.z})
+    on conflict (agent_id, name) do nothing returning id
+    """)
+
+  Created(
+    added else fail error.conflict("This key has an endpoint of that name.", code: "name_taken")
+  )
+}
+
+// It has no position, since only a round moves an endpoint once it's placed.
+data Description is Json { address: Address, labels: labels.Values, damping: Fraction? = none }
+
+fn describe(agent: Agent, edit tx: Tx, id: Int, new: Description) {
+  labels.check_values(labels.declared(edit tx), new.labels)
+  tx.must_change("""
+    update {agent.endpoints()}
+    set address = {new.address}, labels = {json.AsText(new.labels)}, damping = {new.damping}
+    where id = {id}
+    """)
+}
+
+fn deregister(agent: Agent, edit tx: Tx, id: Int) {
+  tx.must_change("delete from {agent.endpoints()} where id = {id}")
+}

@@ -1,0 +1,79 @@
+import keys
+import tasks
+import server/scenarios
+import ./scene { add_key, operator, try_register, with_server }
+
+with scenarios
+with Keys, keys.KeyChecks = scene.server_keys()
+
+test "an agent registers, changes and removes an endpoint" {
+  with_server(() => {
+    ann = add_key("ann", "agent")
+    id = scene.register(
+      ann,
+      "a",
+      `"labels":{"role":"cache","version":3},"position":{"x":1.5,"y":-2,"z":0}`,
+    )
+    shown = ann.get("/endpoints/{id}")
+    expect shown.text_at("name") == "a" and shown.text_at("address") == "a:80"
+    expect shown.json_at("labels") == `{"role":"cache","version":3}`
+    expect shown.json_at("position") == `{"x":1.5,"y":-2,"z":0}`
+
+    expect ann.put("/endpoints/{id}", `{"address":"b:81","labels":{"version":4},"damping":0.5}`)
+        .status()
+      == 204
+    listed = ann.get("/endpoints")
+    expect listed.text_at("items.0.address") == "b:81"
+      and listed.json_at("items.0.damping") == "0.5"
+    expect listed.json_at("items.0.labels") == `{"version":4}`
+
+    expect ann.delete("/endpoints/{id}").status() == 204
+    expect ann.get("/endpoints/{id}").status() == 404
+  })
+}
+
+test "only its own agent reaches an endpoint" {
+  with_server(() => {
+    (ann, bo) = (add_key("ann", "agent"), add_key("bo", "agent"))
+    path = "/endpoints/{scene.register(ann, "a")}"
+    expect bo.get("/endpoints").int_at("items.size") == 0 and bo.get(path).status() == 404
+    expect bo.put(path, `{"address":"evil:80","labels":{}}`).status() == 404
+    expect bo.delete(path).status() == 404
+    expect try_register(add_key("cy", "client"), "c").status() == 403
+    expect try_register(operator(), "c").status() == 403
+
+    // A name is only taken among one agent's endpoints, so it gives nothing away.
+    expect try_register(bo, "a").status() == 201
+    expect ann.get(path).text_at("address") == "a:80"
+  })
+}
+
+test "a bad label, position or damping is refused" {
+  with_server(() => {
+    ann = add_key("ann", "agent")
+    for fields in [
+      `"labels":{"colour":"red"}`,
+      `"labels":{"version":"3"}`,
+      `"labels":{"version":1e16}`,
+      `"labels":{"role":null}`,
+      `"labels":{"role":"a\u0000"}`,
+      `"position":{"x":100001,"y":0,"z":0}`,
+      `"position":{"x":"NaN","y":0,"z":0}`,
+      `"position":{"x":1}`,
+      `"damping":1.01`,
+      `"damping":-0.1`,
+    ] {
+      expect try_register(ann, "a", fields).status() == 400
+    }
+
+    id = scene.register(ann, "a")
+    expect ann.put("/endpoints/{id}", `{"address":"a","labels":{"role":1}}`).status() == 400
+  })
+}
+
+test "when one name is registered twice at once, only one gets it" {
+  with_server(() => {
+    ann = add_key("ann", "agent")
+    expect tasks.map_index(2, _ => try_register(ann, "a").status()).sorted() == [201, 409]
+  })
+}
