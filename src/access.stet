@@ -51,6 +51,17 @@ pub Agent is verbs.Caller<Text> {
   }
 }
 
+// Anyone who may look endpoints up.
+pub check Viewer {}
+
+pub Viewer is verbs.Caller<Text> {
+  checks = ["key"]
+  fn admit(take by: SignedIn<Text>, _given: (), edit tx: Tx) -> Viewer {
+    if by.role != Int(Role.operator) { _ = stored_key(edit tx, by) }
+    Viewer {}
+  }
+}
+
 data StoredKey is Row { id: Int }
 
 // It's read again in the request's transaction, since it may have been deleted since sign-in.
@@ -88,3 +99,5 @@ Endpoints is tables.Shared {
 pub fn Agent.endpoints(self) -> sql.Writable<Endpoints, sql.Everyone> {
   Endpoints.rows().restrict_to("agent_id = {@key_id}")
 }
+
+pub fn Viewer.endpoints(self) -> sql.Rows<Endpoints> { Endpoints.rows().read_only() }

@@ -11,6 +11,7 @@ import server/http
 import ./access { Role }
 import ./api_keys
 import ./database
+import ./lookup
 import ./endpoints
 import ./labels
 
@@ -18,6 +19,7 @@ fn add_routes(edit router: http.Router<Text>) {
   api_keys.add_routes(edit router)
   labels.add_routes(edit router)
   endpoints.add_routes(edit router)
+  lookup.add_routes(edit router)
   router.health("/healthz", () => true)
 }
 

@@ -8,6 +8,7 @@ import server/scenarios { Reply, TestClient, as_user }
 import server/test_db
 import ./database
 import ./main
+import ./space { Vector }
 
 const admin_token: Str = "the operator's token for tests"
 
@@ -39,4 +40,21 @@ pub fn try_register(agent: TestClient, name: Str, fields: Str = "") -> Reply {
 
 pub fn register(agent: TestClient, name: Str, fields: Str = "") -> Int {
   try_register(agent, name, fields).int_at("id")
+}
+
+// Returns the member of a registration that places an endpoint.
+pub fn at(x: F64, y: F64 = 0.0, z: F64 = 0.0) -> Text {
+  "\"position\":{json.encode(Vector { x, y, z })}"
+}
+
+// Looks from the origin. `more` has any more of the query, such as "&limit=2".
+pub fn search(client: TestClient, filter: Str, more: Str = "") -> Reply {
+  client.get("/lookup?x=0&y=0&z=0&search={filter.percent_encode()}{more}")
+}
+
+// Returns the names that a lookup found, in order and with spaces between them.
+pub fn names(reply: Reply) -> Text {
+  List
+    .filled_by(reply.int_at("items.size"), i => reply.text_at("items.{i}.endpoint.name"))
+    .join(" ")
 }

@@ -1,0 +1,91 @@
+// A client sends a search and its own position, and gets the endpoints that match, nearest first.
+import filters
+import json { Json }
+import sql { Row }
+import server/db { Page, Tx }
+import server/db_query
+import server/http
+import server/verbs { Verbs }
+import ./access { Viewer }
+import ./endpoints { Endpoint }
+import ./fields
+import ./labels { Label }
+import ./space { Position, Vector }
+
+pub fn add_routes(edit router: http.Router<Text>) { router.query("GET /lookup", look_up) }
+
+type Coordinate = F64 where it.abs() <= space.reach, "must be within 100000 of 0"
+type PageSize = Int where 1 <= it <= 100
+
+data Lookup is http.Query {
+  search: Text = "",
+  x: Coordinate,
+  y: Coordinate,
+  z: Coordinate,
+  limit: PageSize = 20,
+  after: Text? = none,
+}
+
+data Match is Json { endpoint: Endpoint, predicted_ms: F64 }
+data Matches is Json { items: List<Match>, next: Text? }
+
+fn look_up(viewer: Viewer, edit tx: Tx, lookup: Lookup) -> Matches {
+  from = Vector { x: lookup.x, y: lookup.y, z: lookup.z }
+  search = if lookup.search.is_blank() {
+    filters.everything()
+  } else {
+    filters.parse(lookup.search)
+  }
+
+  known = labels.declared(edit tx)
+  visible = viewer.endpoints()
+
+  query = db_query.build("candidates", search, nearest_first, _ => candidates(visible, known, from))
+  page = query.page_in<Rank>(edit tx, db.PageRequest { after: lookup.after, limit: lookup.limit })
+  Matches { items: matches(edit tx, visible, page.items), next: page.next }
+}
+
+const nearest_first: List<filters.Sort> = [
+  filters.Sort { path: ["predicted_ms"] },
+  filters.Sort { path: ["id"] },
+]
+
+data Candidate is Row {
+  id: Int,
+  agent_id: Int,
+  name: Text,
+  address: Text,
+  labels: json.AsText<labels.Values>,
+  predicted_ms: F64,
+}
+
+// Each difference is rounded to a nanosecond before it's squared. Postgres fails a product that
+// underflows, so otherwise one endpoint at 1e-200 would break every lookup from the origin.
+fn candidates(
+  visible: sql.Rows<access.Endpoints>,
+  known: [Label],
+  from: Position,
+) -> db_query.Table {
+  rows: sql.Rows<Candidate> = """
+    select id, agent_id, name, address, labels,
+      sqrt(
+        round((x - {from.x}) * 1e6) ^ 2 + round((y - {from.y}) * 1e6) ^ 2 + round((z - {from.z}) * 1e6) ^ 2
+      ) / 1e6 as predicted_ms
+    from {visible}
+    """
+
+  var searchable = fields.of_endpoint<Candidate>(known)
+  searchable.push(db_query.column("predicted_ms", :float))
+  db_query.table(rows, searchable, rule: filters.everything())
+}
+
+data Rank is Row { id: Int, predicted_ms: F64 }
+
+fn matches(edit tx: Tx, visible: sql.Rows<access.Endpoints>, ranks: [Rank]) -> List<Match> {
+  found = tx.all<Endpoint>("select * from {visible} where id = any({ranks.map(rank => rank.id)})")
+  ranks.map(rank => Match {
+    endpoint: found.first_where(endpoint => endpoint.id == rank.id)
+      else panic("both reads see one snapshot"),
+    predicted_ms: rank.predicted_ms,
+  })
+}

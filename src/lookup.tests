@@ -1,0 +1,105 @@
+import keys
+import server/scenarios { TestClient, anonymous }
+import ./scene { add_key, at, names, operator, register, with_server }
+
+with scenarios
+with Keys, keys.KeyChecks = scene.server_keys()
+
+// Returns a client, once an agent has registered five endpoints.
+fn set_up_fleet() -> TestClient {
+  ann = add_key("ann", "agent")
+  _ = register(ann, "far", at(30.0, 40.0) + `,"labels":{"role":"cache","version":10}`)
+  _ = register(ann, "old", at(1.0) + `,"labels":{"role":"cache","version":2.5}`)
+  _ = register(ann, "near", at(2.0, -3.0, 6.0) + `,"labels":{"role":"cache","version":3}`)
+  _ = register(ann, "db", at(-7.0) + `,"labels":{"role":"db","version":3,"region":"eu-west"}`)
+  _ = register(ann, "bare", at(0.0, 0.0, 9.0))
+  add_key("cy", "client")
+}
+
+test "a lookup has the endpoints that match, nearest first" {
+  with_server(() => {
+    cy = set_up_fleet()
+    found = scene.search(cy, `role = "cache" and version >= 3`)
+    expect names(found) == "near far"
+    expect found.json_at("items.0.predicted_ms") == "7"
+      and found.json_at("items.1.predicted_ms") == "50"
+    expect found.text_at("items.0.endpoint.address") == "near:80"
+
+    expect names(scene.search(cy, "")) == "old near db bare far"
+    expect names(cy.get("/lookup?x=30&y=40&z=1&limit=2")) == "far old"
+    expect names(cy.get("/lookup?x=0&y=0&z=8&limit=2")) == "bare near"
+    expect anonymous().get("/lookup?x=0&y=0&z=0").status() == 401
+  })
+}
+
+test "a search can use labels, an endpoint's own fields and the prediction" {
+  with_server(() => {
+    cy = set_up_fleet()
+    expect names(scene.search(cy, `region starts_with "eu" or version in (2.5, 10)`))
+      == "old db far"
+    expect names(scene.search(cy, `role != "cache"`)) == "db bare"
+    expect names(scene.search(cy, `version = null`)) == "bare"
+    expect names(scene.search(cy, `predicted_ms <= 7 and not address = "old:80"`)) == "near db"
+    expect names(scene.search(cy, `name = "x' or '1'='1"`)) == ""
+
+    _ = operator().put("/labels/canary", `{"kind":"bool"}`)
+    _ = register(add_key("bo", "agent"), "bird", `"labels":{"canary":true}`)
+    expect names(scene.search(cy, "canary")) == "bird"
+  })
+}
+
+test "a bad lookup is refused" {
+  with_server(() => {
+    cy = set_up_fleet()
+    for filter in [
+      `colour = "red"`,
+      `version = "3"`,
+      `role =`,
+      `role = $me`,
+      `agent.name = "ann"`,
+    ] {
+      expect scene.search(cy, filter).status() == 400
+    }
+
+    for query in ["x=0&y=0", "x=NaN&y=0&z=0", "x=0&y=100001&z=0"] {
+      expect cy.get("/lookup?{query}").status() == 400
+    }
+
+    for more in ["&limit=0", "&limit=101", "&after=nonsense"] {
+      expect scene.search(cy, "", more).status() == 400
+    }
+  })
+}
+
+test "a position that's too near to square doesn't break a lookup" {
+  with_server(() => {
+    ann = add_key("ann", "agent")
+    _ = register(ann, "tiny", at(1e-200, 5e-324))
+    expect names(scene.search(ann, "")) == "tiny"
+    expect names(ann.get("/lookup?x=0&y=0&z=1e-200")) == "tiny"
+  })
+}
+
+// Returns the names on every page, and calls `between` before each page but the first.
+fn names_by_page(client: TestClient, limit: Int, between: fn()) -> Text {
+  var page = scene.search(client, "", "&limit={limit}"), seen = names(page)
+  while json.parse(page.body).at("next").opt_text() is some(next) {
+    between()
+    page = scene.search(client, "", "&limit={limit}&after={next}")
+    seen.add(" {names(page)}")
+  }
+
+  seen
+}
+
+// The distance is the square root of 0.14, which a cursor has to keep to the last bit.
+test "ties go by id, across pages too" {
+  with_server(() => {
+    ann = add_key("ann", "agent")
+    for name in ["e", "d", "c", "b", "a"] { _ = register(ann, name, at(0.1, 0.2, 0.3)) }
+    _ = register(ann, "first", at(0.3))
+    for limit in 1..=6 {
+      expect names_by_page(ann, limit, () => {}) == "first e d c b a"
+    }
+  })
+}
