@@ -2,14 +2,18 @@
 // functions, so a handler can't forget a rule.
 
 import error
+import filters
 import json { Json }
 import keys
 import sql { Row }
 import server/auth
 import server/db { Tx }
+import server/db_query
 import server/http { SignedIn, Staff }
 import server/tables
 import server/verbs
+import ./fields
+import ./labels { Label }
 
 // ## Callers
 
@@ -51,18 +55,19 @@ pub Agent is verbs.Caller<Text> {
   }
 }
 
-// Anyone who may look endpoints up.
-pub check Viewer {}
+// Anyone who may look endpoints up. Their rule is read in the same transaction as the endpoints.
+pub check Viewer { rule: Text }
 
 pub Viewer is verbs.Caller<Text> {
   checks = ["key"]
   fn admit(take by: SignedIn<Text>, _given: (), edit tx: Tx) -> Viewer {
-    if by.role != Int(Role.operator) { _ = stored_key(edit tx, by) }
-    Viewer {}
+    Viewer {
+      rule: if by.role == Int(Role.operator) { "true" } else { stored_key(edit tx, by).rule },
+    }
   }
 }
 
-data StoredKey is Row { id: Int }
+data StoredKey is Row { id: Int, rule: Text }
 
 // It's read again in the request's transaction, since it may have been deleted since sign-in.
 fn stored_key(edit tx: Tx, caller: SignedIn<Text>) -> StoredKey {
@@ -84,7 +89,7 @@ pub fn api_keys(_: Operator) -> sql.Writable<ApiKeys, sql.Everyone> { ApiKeys.ro
 pub type Labels {}
 Labels is tables.Shared { name = "label" }
 
-pub fn labels() -> sql.Rows<Labels> { Labels.rows().read_only() }
+pub fn labels_to_read() -> sql.Rows<Labels> { Labels.rows().read_only() }
 
 pub fn labels_to_declare(_: Operator) -> sql.Writable<Labels, sql.Everyone> { Labels.rows() }
 
@@ -100,4 +105,30 @@ pub fn Agent.endpoints(self) -> sql.Writable<Endpoints, sql.Everyone> {
   Endpoints.rows().restrict_to("agent_id = {@key_id}")
 }
 
-pub fn Viewer.endpoints(self) -> sql.Rows<Endpoints> { Endpoints.rows().read_only() }
+// ## Visibility rules
+
+data Allowed is Row { id: Int }
+
+// Returns the endpoints that pass the viewer's rule.
+pub fn Viewer.endpoints(self, known: [Label]) -> sql.Rows<Endpoints> {
+  allowed = db_query.build("endpoints", filters.everything(), [], _ => under_rule(@rule, known))
+  Endpoints.rows()
+    .read_only()
+    .where("id in (select allowed.id from {allowed.rows<Allowed>()} allowed)")
+}
+
+// Fails with a 400 that says what's wrong, if `rule` can't be applied.
+pub fn check_rule(rule: Str, known: [Label]) {
+  db_query.check_rule("endpoints", _ => under_rule(rule, known))
+}
+
+// A rule can't name a prediction, since the caller chooses the position that it's made from.
+fn under_rule(rule: Str, known: [Label]) -> db_query.Table {
+  from constants
+
+  db_query.table(
+    Endpoints.rows().read_only(),
+    fields.of_endpoint<Endpoints>(known),
+    filters.parse(rule),
+  )
+}

@@ -7,7 +7,7 @@ with Keys, keys.KeyChecks = scene.server_keys()
 
 test "only the operator hands out keys" {
   with_server(() => {
-    body = `{"name":"ann","role":"agent"}`
+    body = `{"name":"ann","role":"agent","rule":"true"}`
     expect operator().post("/keys", body).status() == 201
     expect add_key("bo", "agent").post("/keys", body).status() == 403
     expect with_token("eve", "a token that was made up").post("/keys", body).status() == 401
@@ -17,14 +17,16 @@ test "only the operator hands out keys" {
 
 test "no key is an operator's" {
   with_server(() => {
-    expect operator().post("/keys", `{"name":"ann","role":"operator"}`).status() == 400
+    expect operator().post("/keys", `{"name":"ann","role":"operator","rule":"true"}`).status()
+      == 400
   })
 }
 
 test "the operator lists the keys, without their tokens" {
   with_server(() => {
     ann = add_key("ann", "agent")
-    expect operator().get("/keys").json_at("items") == `[{"id":1,"name":"ann","role":"agent"}]`
+    expect operator().get("/keys").json_at("items")
+      == `[{"id":1,"name":"ann","role":"agent","rule":"true"}]`
     expect ann.get("/keys").status() == 403
   })
 }

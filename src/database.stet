@@ -43,5 +43,11 @@ pub Migrations is db.Schema {
           unique (agent_id, name))
         """,
     ),
+    db.step(
+      "add_api_key_rule",
+      """
+        alter table api_key add column rule text not null default 'false'
+        """,
+    ),
   ]
 }

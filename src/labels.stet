@@ -23,11 +23,11 @@ pub Kind is Row
 pub data Label is Json, Row { name: Text, kind: Kind }
 
 pub fn declared(edit tx: Tx) -> List<Label> {
-  tx.all<Label>("select name, kind from {access.labels()}")
+  tx.all<Label>("select name, kind from {access.labels_to_read()}")
 }
 
 fn list_labels(_: SignedIn<Text>, paging: owned.Wanted<max_labels>) -> Page<Label> {
-  db.page<Label>(access.labels(), "name", paging.page())
+  db.page<Label>(access.labels_to_read(), "name", paging.page())
 }
 
 // An endpoint's own fields, and the words of the search language.

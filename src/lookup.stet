@@ -38,7 +38,7 @@ fn look_up(viewer: Viewer, edit tx: Tx, lookup: Lookup) -> Matches {
   }
 
   known = labels.declared(edit tx)
-  visible = viewer.endpoints()
+  visible = viewer.endpoints(known)
 
   query = db_query.build("candidates", search, nearest_first, _ => candidates(visible, known, from))
   page = query.page_in<Rank>(edit tx, db.PageRequest { after: lookup.after, limit: lookup.limit })

@@ -23,8 +23,8 @@ pub fn with_token(name: Str, token: Str) -> TestClient {
 
 pub fn operator() -> TestClient { with_token("operator", admin_token) }
 
-pub fn add_key(name: Str, role: Str) -> TestClient {
-  body = json.object().put("name", name).put("role", role).finish()
+pub fn add_key(name: Str, role: Str, rule: Str = "true") -> TestClient {
+  body = json.object().put("name", name).put("role", role).put("rule", rule).finish()
   with_token(name, operator().post("/keys", body).text_at("token"))
 }
 
