@@ -45,13 +45,14 @@ pub fn sign_in(request: http.SignInRequest, admin_token: keys.Key) -> auth.SignI
 
 pub type Operator = Staff<Text>
 
-pub check Agent { pub readonly key_id: Int }
+pub check Agent { pub readonly key_id: Int, pub readonly viewer: Viewer }
 
 pub Agent is verbs.Caller<Text> {
   checks = ["agent"]
   fn admit(take by: SignedIn<Text>, _given: (), edit tx: Tx) -> Agent {
     if by.role != Int(Role.agent) { fail error.forbidden("Only an agent's key can do this.") }
-    Agent { key_id: stored_key(edit tx, by).id }
+    key = stored_key(edit tx, by)
+    Agent { key_id: key.id, viewer: Viewer { rule: key.rule } }
   }
 }
 
@@ -103,6 +104,19 @@ Endpoints is tables.Shared {
 
 pub fn Agent.endpoints(self) -> sql.Writable<Endpoints, sql.Everyone> {
   Endpoints.rows().restrict_to("agent_id = {@key_id}")
+}
+
+pub type Springs {}
+Springs is tables.Shared { name = "spring" }
+
+// Fails with 404 unless the endpoint is this agent's.
+pub fn Agent.springs_from(
+  self,
+  edit tx: Tx,
+  endpoint_id: Int,
+) -> sql.Writable<Springs, sql.Everyone> {
+  _ = error.found(tx.one<Int>("select id from {@endpoints()} where id = {endpoint_id}"))
+  Springs.rows().restrict_to("from_id = {endpoint_id}")
 }
 
 // ## Visibility rules

@@ -49,5 +49,17 @@ pub Migrations is db.Schema {
         alter table api_key add column rule text not null default 'false'
         """,
     ),
+    db.step(
+      "create_spring",
+      """
+        create table spring (
+          from_id bigint references endpoint on delete cascade,
+          to_id bigint references endpoint on delete cascade,
+          rtt_ms float8 not null,
+          samples bigint not null,
+          primary key (from_id, to_id));
+        create index spring_by_to on spring (to_id)
+        """,
+    ),
   ]
 }

@@ -11,6 +11,7 @@ import server/http
 import ./access { Role }
 import ./api_keys
 import ./database
+import ./samples
 import ./lookup
 import ./endpoints
 import ./labels
@@ -20,6 +21,7 @@ fn add_routes(edit router: http.Router<Text>) {
   labels.add_routes(edit router)
   endpoints.add_routes(edit router)
   lookup.add_routes(edit router)
+  samples.add_routes(edit router)
   router.health("/healthz", () => true)
 }
 

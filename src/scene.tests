@@ -58,3 +58,9 @@ pub fn names(reply: Reply) -> Text {
     .filled_by(reply.int_at("items.size"), i => reply.text_at("items.{i}.endpoint.name"))
     .join(" ")
 }
+
+// Each of `samples` is a peer's id and a time.
+pub fn report(agent: TestClient, from: Int, samples: [(Int, F64)]) -> Reply {
+  items = samples.map(((to, rtt_ms)) => "\{\"to\":{to},\"rtt_ms\":{rtt_ms}}")
+  agent.post("/endpoints/{from}/samples", "\{\"samples\":[{items.join(",")}]}")
+}

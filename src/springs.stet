@@ -10,6 +10,15 @@ pub type SampleCount = Int where it >= 1
 // All that `from_id` has measured to `to_id`.
 pub data Spring is Row { from_id: Int, to_id: Int, rtt_ms: Latency, samples: SampleCount }
 
+const smoothing = 8
+
+// The length is the mean of the first eight samples, and each later one counts for an eighth. So
+// one spike doesn't count for much, but a lasting change is followed.
+pub fn Spring.with_sample(self, rtt_ms: Latency) -> Spring {
+  samples = @samples + 1
+  Spring { ..self, samples, rtt_ms: @rtt_ms + (rtt_ms - @rtt_ms) / F64(min(samples, smoothing)) }
+}
+
 // Returns the force on the `from` end, and the other end feels its opposite. It's as large as the
 // error in the predicted latency.
 pub fn Spring.force(self, from: Position, to: Position) -> Vector {

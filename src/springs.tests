@@ -26,3 +26,16 @@ test "an end that's placed to cancel the tilt still has a direction" {
   force = spring(20.0).force(space.zero, spring(20.0).tilt())
   expect (force.length() - 19.999).abs() < 1e-9
 }
+
+test "a spring's length is the mean of its first samples, and then follows the latest" {
+  var measured = spring(10.0).with_sample(20.0).with_sample(60.0)
+  expect measured == Spring { from_id: 1, to_id: 2, rtt_ms: 30.0, samples: 3 }
+
+  for _ in 0..100 { measured = measured.with_sample(30.0) }
+  expect measured.with_sample(110.0).rtt_ms == 40.0
+}
+
+test "a sample never takes a spring past it" (before: Latency, sample: Latency, count: u8) {
+  after = Spring { ..spring(before), samples: Int(count) + 1 }.with_sample(sample).rtt_ms
+  expect min(before, sample) <= after <= max(before, sample)
+}

@@ -1,0 +1,68 @@
+// An agent reports the round-trip times that one of its endpoints measured to others.
+import error
+import json { Json }
+import server/db { Tx }
+import server/http
+import server/row
+import server/verbs { Verbs }
+import ./access { Agent }
+import ./labels
+import ./springs { Latency, Spring }
+
+pub fn add_routes(edit router: http.Router<Text>) {
+  router.change("POST /endpoints/:id/samples", report)
+  router.change("DELETE /endpoints/:id/samples", withdraw)
+}
+
+const max_peers = 1000
+
+data Sample { to: Int, rtt_ms: Latency }
+type Samples = List<Sample> where it.size <= 1000
+
+data Report is Json { samples: Samples }
+
+// A peer may be removed at any time, and that shouldn't lose the rest of a report. So `unknown`
+// lists those that don't exist or are hidden, whose samples weren't recorded.
+data Receipt is Json { recorded: Int, unknown: List<Int> }
+
+fn report(agent: Agent, edit tx: Tx, id: Int, new: Report) -> Receipt {
+  own = agent.springs_from(edit tx, id)
+  peers = Set.of(new.samples.map(sample => sample.to)).keys()
+  error.check(not peers.has(id), "An endpoint can't report a time to itself.")
+
+  visible = agent.viewer.endpoints(labels.declared(edit tx))
+  found = Set.of(tx.all<Int>("select id from {visible} where id = any({peers})"))
+  samples = new.samples.filter(sample => found.has(sample.to))
+
+  before = tx.all<Spring>("select * from {own} where to_id = any({found.keys()})")
+  peer_count = row.required(tx.one<Int>("select count(*) from {own}")) + found.size - before.size
+  if peer_count > max_peers {
+    fail error.conflict("An endpoint can only report to {max_peers} peers.", code: "quota")
+  }
+
+  _ = tx.insert_all(
+    own,
+    with_samples(before, id, samples),
+    on_conflict: "(from_id, to_id) do update set rtt_ms = excluded.rtt_ms, samples = excluded.samples",
+  )
+
+  Receipt { recorded: samples.size, unknown: peers.filter(peer => not found.has(peer)) }
+}
+
+fn with_samples(before: [Spring], from_id: Int, samples: [Sample]) -> List<Spring> {
+  var by_peer = Map.of(before, spring => (spring.to_id, spring))
+  for sample in samples {
+    by_peer[sample.to] = match by_peer.get(sample.to) {
+      some(spring) => spring.with_sample(sample.rtt_ms)
+      none => Spring { from_id, to_id: sample.to, rtt_ms: sample.rtt_ms, samples: 1 }
+    }
+  }
+
+  by_peer.values()
+}
+
+// Forgets all that this endpoint has reported. What others have measured to it stays.
+fn withdraw(agent: Agent, edit tx: Tx, id: Int) {
+  own = agent.springs_from(edit tx, id)
+  tx.execute("delete from {own}")
+}

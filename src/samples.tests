@@ -1,0 +1,80 @@
+import keys
+import tasks
+import server/scenarios
+import server/test_db
+import ./scene { add_key, register, with_server }
+
+with scenarios
+with Keys, keys.KeyChecks = scene.server_keys()
+
+fn saved() -> Text {
+  rows = test_db.rows(
+    "select from_id || '>' || to_id || ' ' || rtt_ms || 'ms x' || samples from spring order by from_id, to_id"
+  )
+  rows.map(columns => columns[0] else "null").join(", ")
+}
+
+test "samples to one peer are averaged, in a report and across reports" {
+  with_server(() => {
+    ann = add_key("ann", "agent")
+    (a, b, c) = (register(ann, "a"), register(ann, "b"), register(ann, "c"))
+    expect scene.report(ann, a, [(b, 10.0), (c, 5.0), (b, 20.0)]).body
+      == `{"recorded":3,"unknown":[]}`
+    expect scene.report(ann, a, [(b, 60.0)]).status() == 200
+    expect scene.report(ann, b, [(a, 0.0)]).status() == 200
+    expect scene.report(ann, c, []).int_at("recorded") == 0
+    expect saved() == "1>2 30ms x3, 1>3 5ms x1, 2>1 0ms x1"
+
+    expect ann.delete("/endpoints/{a}/samples").status() == 204
+    expect saved() == "2>1 0ms x1"
+    expect ann.delete("/endpoints/{a}").status() == 204
+    expect saved() == ""
+  })
+}
+
+test "a hidden peer is treated as one that doesn't exist" {
+  with_server(() => {
+    (ann, bo) = (add_key("ann", "agent", rule: `name != "hidden"`), add_key("bo", "agent"))
+    (a, shown, hidden) = (register(ann, "a"), register(bo, "shown"), register(bo, "hidden"))
+    receipt = scene.report(ann, a, [(hidden, 1.0), (shown, 2.0), (99, 3.0)])
+    expect receipt.body == `{"recorded":1,"unknown":[3,99]}`
+    expect saved() == "1>2 2ms x1"
+  })
+}
+
+test "a report that's bad, or from another's endpoint, changes nothing" {
+  with_server(() => {
+    (ann, bo) = (add_key("ann", "agent"), add_key("bo", "agent"))
+    (a, b) = (register(ann, "a"), register(bo, "b"))
+    _ = scene.report(ann, a, [(b, 5.0)])
+    for bad in [(a, 1.0), (b, -1.0), (b, 60_000.5)] {
+      expect scene.report(ann, a, [(b, 1.0), bad]).status() == 400
+    }
+
+    expect scene.report(bo, a, [(b, 1.0)]).status() == 404
+    expect bo.delete("/endpoints/{a}/samples").status() == 404
+    expect scene.report(add_key("cy", "client"), a, [(b, 1.0)]).status() == 403
+    expect saved() == "1>2 5ms x1"
+  })
+}
+
+test "reports that arrive at once are all counted" {
+  with_server(() => {
+    ann = add_key("ann", "agent")
+    (a, b) = (register(ann, "a"), register(ann, "b"))
+    expect tasks.map_index(4, _ => scene.report(ann, a, [(b, 5.0)]).status())
+      == [200, 200, 200, 200]
+    expect saved() == "1>2 5ms x4"
+  })
+}
+
+test "a retry under its key is counted once, even if a reply is lost" {
+  with_server(() => {
+    ann = add_key("ann", "agent")
+    (a, b) = (register(ann, "a"), register(ann, "b"))
+    retrying = ann.with_header("idempotency-key", "k")
+    _ = simulate(only: [:lost_reply], () => scene.report(retrying, a, [(b, 5.0)]))
+    expect scene.report(retrying, a, [(b, 5.0)]).status() == 200
+    expect saved() == "1>2 5ms x1"
+  })
+}
