@@ -119,6 +119,33 @@ pub fn Agent.springs_from(
   Springs.rows().restrict_to("from_id = {endpoint_id}")
 }
 
+pub type Layouts {}
+Layouts is tables.Shared { name = "layout" }
+
+pub fn layouts() -> sql.Rows<Layouts> { Layouts.rows().read_only() }
+
+pub type Coordinates {}
+Coordinates is tables.Shared { name = "coordinates" }
+
+pub fn coordinates() -> sql.Rows<Coordinates> { Coordinates.rows().read_only() }
+
+pub data RoundTables {
+  endpoints: sql.Rows<Endpoints>,
+  springs: sql.Rows<Springs>,
+  layouts: sql.Writable<Layouts, sql.Everyone>,
+  coordinates: sql.Writable<Coordinates, sql.Everyone>,
+}
+
+// Everyone's rows, with no caller. package.stet lets only rounds.stet call this.
+pub fn for_rounds() -> RoundTables {
+  RoundTables {
+    endpoints: Endpoints.rows().read_only(),
+    springs: Springs.rows().read_only(),
+    layouts: Layouts.rows(),
+    coordinates: Coordinates.rows(),
+  }
+}
+
 // ## Visibility rules
 
 data Allowed is Row { id: Int }

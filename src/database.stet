@@ -1,6 +1,7 @@
 // The tables.
 import server/db
 import server/idempotency_sql
+import server/jobs_sql
 
 pub type Migrations {}
 
@@ -59,6 +60,28 @@ pub Migrations is db.Schema {
           samples bigint not null,
           primary key (from_id, to_id));
         create index spring_by_to on spring (to_id)
+        """,
+    ),
+    jobs_sql.create_calls_table,
+    db.step(
+      "create_layout",
+      """
+        create table layout (
+          round bigint primary key,
+          relax_at timestamptz not null,
+          replaced_at timestamptz);
+        create unique index one_latest_layout on layout ((true)) where replaced_at is null;
+        insert into layout (round, relax_at) values (0, now());
+        
+        -- An endpoint may be removed during a round, so endpoint_id is no foreign key.
+        create table coordinates (
+          round bigint references layout on delete cascade,
+          endpoint_id bigint,
+          x float8 not null,
+          y float8 not null,
+          z float8 not null,
+          samples bigint not null,
+          primary key (round, endpoint_id))
         """,
     ),
   ]

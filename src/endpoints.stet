@@ -10,6 +10,7 @@ import server/row
 import server/verbs { Verbs }
 import ./access { Agent }
 import ./labels
+import ./layouts { Located }
 import ./relaxation { Fraction }
 import ./space { Position }
 
@@ -23,22 +24,18 @@ pub fn add_routes(edit router: http.Router<Text>) {
 
 const max_per_agent = 10_000
 
-pub data Endpoint is Json, Row {
-  id: Int,
-  agent_id: Int,
-  name: Text,
-  address: Text,
-  labels: json.AsText<labels.Values>,
-  damping: Fraction?,
-  position: Position,
+fn own_endpoints(agent: Agent, edit tx: Tx) -> sql.Rows<Located> {
+  layouts.locate(agent.endpoints().read_only(), layouts.latest_round(edit tx))
 }
 
-fn list_endpoints(agent: Agent, edit tx: Tx, paging: owned.Wanted<100>) -> Page<Endpoint> {
-  tx.page<Endpoint>(agent.endpoints(), "id", paging.page())
+fn list_endpoints(agent: Agent, edit tx: Tx, paging: owned.Wanted<100>) -> Page<Located> {
+  own = own_endpoints(agent, edit tx)
+  tx.page<Located>(own, "id", paging.page())
 }
 
-fn show_endpoint(agent: Agent, edit tx: Tx, id: Int) -> Endpoint {
-  error.found(tx.find<Endpoint>(agent.endpoints(), id))
+fn show_endpoint(agent: Agent, edit tx: Tx, id: Int) -> Located {
+  own = own_endpoints(agent, edit tx)
+  error.found(tx.find<Located>(own, id))
 }
 
 type Name = Text where 1 <= it.char_count() <= 200

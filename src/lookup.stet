@@ -7,9 +7,9 @@ import server/db_query
 import server/http
 import server/verbs { Verbs }
 import ./access { Viewer }
-import ./endpoints { Endpoint }
 import ./fields
 import ./labels { Label }
+import ./layouts { Located }
 import ./space { Position, Vector }
 
 pub fn add_routes(edit router: http.Router<Text>) { router.query("GET /lookup", look_up) }
@@ -26,7 +26,7 @@ data Lookup is http.Query {
   after: Text? = none,
 }
 
-data Match is Json { endpoint: Endpoint, predicted_ms: F64 }
+data Match is Json { endpoint: Located, predicted_ms: F64 }
 data Matches is Json { items: List<Match>, next: Text? }
 
 fn look_up(viewer: Viewer, edit tx: Tx, lookup: Lookup) -> Matches {
@@ -38,7 +38,7 @@ fn look_up(viewer: Viewer, edit tx: Tx, lookup: Lookup) -> Matches {
   }
 
   known = labels.declared(edit tx)
-  visible = viewer.endpoints(known)
+  visible = layouts.locate(viewer.endpoints(known), layouts.latest_round(edit tx))
 
   query = db_query.build("candidates", search, nearest_first, _ => candidates(visible, known, from))
   page = query.page_in<Rank>(edit tx, db.PageRequest { after: lookup.after, limit: lookup.limit })
@@ -56,18 +56,15 @@ data Candidate is Row {
   name: Text,
   address: Text,
   labels: json.AsText<labels.Values>,
+  samples: Int,
   predicted_ms: F64,
 }
 
 // Each difference is rounded to a nanosecond before it's squared. Postgres fails a product that
 // underflows, so otherwise one endpoint at 1e-200 would break every lookup from the origin.
-fn candidates(
-  visible: sql.Rows<access.Endpoints>,
-  known: [Label],
-  from: Position,
-) -> db_query.Table {
+fn candidates(visible: sql.Rows<Located>, known: [Label], from: Position) -> db_query.Table {
   rows: sql.Rows<Candidate> = """
-    select id, agent_id, name, address, labels,
+    select id, agent_id, name, address, labels, samples,
       sqrt(
         round((x - {from.x}) * 1e6) ^ 2 + round((y - {from.y}) * 1e6) ^ 2 + round((z - {from.z}) * 1e6) ^ 2
       ) / 1e6 as predicted_ms
@@ -75,14 +72,15 @@ fn candidates(
     """
 
   var searchable = fields.of_endpoint<Candidate>(known)
+  searchable.push(db_query.column("samples", :int))
   searchable.push(db_query.column("predicted_ms", :float))
   db_query.table(rows, searchable, rule: filters.everything())
 }
 
 data Rank is Row { id: Int, predicted_ms: F64 }
 
-fn matches(edit tx: Tx, visible: sql.Rows<access.Endpoints>, ranks: [Rank]) -> List<Match> {
-  found = tx.all<Endpoint>("select * from {visible} where id = any({ranks.map(rank => rank.id)})")
+fn matches(edit tx: Tx, visible: sql.Rows<Located>, ranks: [Rank]) -> List<Match> {
+  found = tx.all<Located>("select * from {visible} where id = any({ranks.map(rank => rank.id)})")
   ranks.map(rank => Match {
     endpoint: found.first_where(endpoint => endpoint.id == rank.id)
       else panic("both reads see one snapshot"),

@@ -11,6 +11,7 @@ import server/http
 import ./access { Role }
 import ./api_keys
 import ./database
+import ./rounds
 import ./samples
 import ./lookup
 import ./endpoints
@@ -22,6 +23,7 @@ fn add_routes(edit router: http.Router<Text>) {
   endpoints.add_routes(edit router)
   lookup.add_routes(edit router)
   samples.add_routes(edit router)
+  router.background(rounds.run)
   router.health("/healthz", () => true)
 }
 
@@ -35,6 +37,7 @@ fn main() {
     fail config.invalid("ADMIN_TOKEN", "it's under 16 bytes, so it could be guessed")
   }
 
+  schedule = rounds.schedule_from_settings()
   http_config = http.Config { max_body: 65_536, staff_role: Int(Role.operator) }
 
   // Check the settings first, since a migration can't be undone.
@@ -48,7 +51,7 @@ fn main() {
   // Up to four cores serve requests. They share what's created above, and the database's
   // connections. Each has its own copy of anything that's created inside this call.
   cores.each(config.core_count(port), _ => {
-    with Db = opened {
+    with Db = opened, settings.Given = settings.give(schedule) {
       http.serve(
         host,
         port,

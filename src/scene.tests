@@ -64,3 +64,14 @@ pub fn report(agent: TestClient, from: Int, samples: [(Int, F64)]) -> Reply {
   items = samples.map(((to, rtt_ms)) => "\{\"to\":{to},\"rtt_ms\":{rtt_ms}}")
   agent.post("/endpoints/{from}/samples", "\{\"samples\":[{items.join(",")}]}")
 }
+
+pub fn latest_round() -> Int {
+  (test_db.rows("select max(round) from layout")[0][0] else "").to_int()
+    else panic("there's always a layout")
+}
+
+// Returns just after a round has been saved, so what follows at once comes before the next.
+pub fn finish_round() {
+  before = latest_round()
+  expect scenarios.becomes_true(1m, () => latest_round() > before)
+}

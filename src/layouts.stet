@@ -1,0 +1,43 @@
+// A layout is where one round left every endpoint. It never changes once it's saved. An endpoint
+// that was registered after a layout has no coordinates in it, and counts as where it was placed.
+import json { Json }
+import sql { Row }
+import server/db { Tx }
+import ./access { Endpoints }
+import ./labels
+import ./relaxation { Fraction }
+import ./space { Position }
+
+pub fn latest_round(edit tx: Tx) -> Int {
+  tx.one<Int>("select round from {access.layouts()} where replaced_at is null")
+    else panic("a layout is only replaced by adding the next")
+}
+
+// An endpoint as it is now, with its position and its samples as of one round.
+pub data Located is Json, Row {
+  id: Int,
+  agent_id: Int,
+  name: Text,
+  address: Text,
+  labels: json.AsText<labels.Values>,
+  damping: Fraction?,
+  position: Position,
+  samples: Int,
+}
+
+// The `limit` keeps this an index lookup for each endpoint. A recent round is never in the
+// planner's statistics, so it would plan a plain join as if that round had one row.
+pub fn locate(endpoints: sql.Rows<Endpoints>, round: Int) -> sql.Rows<Located> {
+  """
+    select endpoint.id, endpoint.agent_id, endpoint.name, endpoint.address, endpoint.labels,
+      endpoint.damping,
+      coalesce(moved.x, endpoint.x) as x,
+      coalesce(moved.y, endpoint.y) as y,
+      coalesce(moved.z, endpoint.z) as z,
+      coalesce(moved.samples, 0) as samples
+    from {endpoints} left join lateral (
+      select * from {access.coordinates()}
+      where coordinates.round = {round} and coordinates.endpoint_id = endpoint.id limit 1
+    ) moved on true
+    """
+}

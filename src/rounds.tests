@@ -1,0 +1,92 @@
+import keys
+import server/scenarios { TestClient, kill, start }
+import ./scene { add_key, at, finish_round, names, register, report, search, with_server }
+
+with scenarios
+with Keys, keys.KeyChecks = scene.server_keys()
+
+fn x_of(agent: TestClient, id: Int) -> Text {
+  (agent.get("/endpoints/{id}").json_at("position.x").to_float()
+    else panic("it's a number")).to_fixed(2)
+}
+
+// The spring is 80 ms too long, so each end's first full step is 20 ms.
+test "rounds damp an endpoint until it has enough samples, and leave one that has none" {
+  with_server(settings: ["MIN_SAMPLES=2", "DAMPING=0.1"], () => {
+    finish_round()
+    ann = add_key("ann", "agent")
+    a = register(ann, "a")
+    b = register(ann, "b", at(100.0) + `,"damping":0.5`)
+    idle = register(ann, "idle", at(0.1, -0.2, 1e-7))
+    placed = ann.get("/endpoints/{idle}").body
+
+    _ = report(ann, a, [(b, 20.0)])
+    finish_round()
+    expect (x_of(ann, a), x_of(ann, b)) == ("2.00", "90.00")
+
+    _ = report(ann, b, [(a, 20.0)])
+    finish_round()
+    expect (x_of(ann, a), x_of(ann, b)) == ("19.00", "73.00")
+    expect ann.get("/endpoints").int_at("items.0.samples") == 2
+    expect names(search(ann, "samples >= 2")) == "a b"
+    expect ann.get("/endpoints/{idle}").body == placed
+
+    // With its last peer gone, it has no samples again, and stays where it had got to.
+    _ = ann.delete("/endpoints/{b}")
+    finish_round()
+    expect x_of(ann, a) == "19.00" and ann.get("/endpoints/{a}").int_at("samples") == 0
+  })
+}
+
+test "lookups come to follow what was measured, and not where endpoints were placed" {
+  with_server(settings: ["MIN_SAMPLES=1", "ROUND_SECONDS=1"], () => {
+    ann = add_key("ann", "agent")
+    home = register(ann, "home")
+    (slow, fast) = (register(ann, "slow", at(5.0)), register(ann, "fast", at(0.0, 50.0)))
+    expect names(search(ann, "")) == "home slow fast"
+
+    _ = report(ann, home, [(slow, 90.0), (fast, 10.0)])
+    for _ in 0..30 { finish_round() }
+    own = ann.get("/endpoints/{home}")
+    found = ann.get(
+      "/lookup?" + ["x", "y", "z"].map(axis => "{axis}={own.json_at("position.{axis}")}").join("&")
+    )
+    expect names(found) == "home fast slow"
+    expect found.json_at("items.2.predicted_ms").to_float() is some(ms) and (ms - 90.0).abs() < 0.1
+  })
+}
+
+// Each round halves this spring's error, so the position tells how many have been applied.
+test "whatever fails, each round is applied whole and once" {
+  set_time_limit(2m)
+  with_server(settings: ["MIN_SAMPLES=1", "ROUND_SECONDS=3600"], () => {
+    expect scenarios.becomes_true(1m, () => scene.latest_round() == 1)
+    ann = add_key("ann", "agent")
+    (a, b) = (register(ann, "a"), register(ann, "b", at(100.0)))
+    _ = report(ann, a, [(b, 20.0)])
+
+    simulate(() => {
+      scenarios.move_clock(1h)
+      scenarios.wait(2s)
+    })
+
+    expect scenarios.becomes_true(20m, () => scene.latest_round() == 2)
+    expect (x_of(ann, a), x_of(ann, b)) == ("20.00", "80.00")
+  })
+}
+
+test "positions outlast a restart, and rounds go on after it" {
+  with_server(settings: ["MIN_SAMPLES=1"], () => {
+    finish_round()
+    ann = add_key("ann", "agent")
+    (a, b) = (register(ann, "a"), register(ann, "b", at(100.0)))
+    _ = report(ann, a, [(b, 20.0)])
+    finish_round()
+
+    kill()
+    start([])
+    expect x_of(ann, a) == "20.00"
+    finish_round()
+    expect x_of(ann, a) == "30.00"
+  })
+}
