@@ -8,6 +8,13 @@ import ./labels
 import ./relaxation { Fraction }
 import ./space { Position }
 
+// How long a layout is kept once it's been replaced, for the lookups that are still paging it.
+pub const kept_for = 5m
+
+pub fn is_kept(edit tx: Tx, round: Int) -> Bool {
+  tx.one<Int>("select round from {access.layouts()} where round = {round}") is not none
+}
+
 pub fn latest_round(edit tx: Tx) -> Int {
   tx.one<Int>("select round from {access.layouts()} where replaced_at is null")
     else panic("a layout is only replaced by adding the next")

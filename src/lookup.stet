@@ -1,4 +1,5 @@
 // A client sends a search and its own position, and gets the endpoints that match, nearest first.
+import error
 import filters
 import json { Json }
 import sql { Row }
@@ -7,6 +8,7 @@ import server/db_query
 import server/http
 import server/verbs { Verbs }
 import ./access { Viewer }
+import ./cursors { Cursor }
 import ./fields
 import ./labels { Label }
 import ./layouts { Located }
@@ -37,12 +39,33 @@ fn look_up(viewer: Viewer, edit tx: Tx, lookup: Lookup) -> Matches {
     filters.parse(lookup.search)
   }
 
-  known = labels.declared(edit tx)
-  visible = layouts.locate(viewer.endpoints(known), layouts.latest_round(edit tx))
+  (round, after) = where_to_begin(edit tx, lookup.after, from)
 
+  // Only positions are as of that round. The rule and the labels are always those of now.
+  known = labels.declared(edit tx)
+  visible = layouts.locate(viewer.endpoints(known), round)
   query = db_query.build("candidates", search, nearest_first, _ => candidates(visible, known, from))
-  page = query.page_in<Rank>(edit tx, db.PageRequest { after: lookup.after, limit: lookup.limit })
-  Matches { items: matches(edit tx, visible, page.items), next: page.next }
+  page = query.page_in<Rank>(edit tx, db.PageRequest { after, limit: lookup.limit })
+
+  Matches {
+    items: matches(edit tx, visible, page.items),
+    next: page.next.map(last => Cursor { round, from, after: last }.encode()),
+  }
+}
+
+// Returns the round whose positions to rank by, and the place in that ranking.
+fn where_to_begin(edit tx: Tx, after: Str?, from: Position) -> (Int, Text?) {
+  text = after else return (layouts.latest_round(edit tx), none)
+  cursor = cursors.decode(text, from)
+  if not layouts.is_kept(edit tx, cursor.round) {
+    fail error.new(
+      410,
+      "This lookup's positions are no longer kept. Begin it again.",
+      code: "page_expired",
+    )
+  }
+
+  (cursor.round, cursor.after)
 }
 
 const nearest_first: List<filters.Sort> = [

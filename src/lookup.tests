@@ -1,6 +1,7 @@
 import keys
-import server/scenarios { TestClient, anonymous }
-import ./scene { add_key, at, names, operator, register, with_server }
+import server/scenarios { TestClient, anonymous, kill, move_clock, start }
+import server/test_db
+import ./scene { add_key, at, finish_round, names, operator, register, report, with_server }
 
 with scenarios
 with Keys, keys.KeyChecks = scene.server_keys()
@@ -101,5 +102,57 @@ test "ties go by id, across pages too" {
     for limit in 1..=6 {
       expect names_by_page(ann, limit, () => {}) == "first e d c b a"
     }
+  })
+}
+
+// In the first round, "a" is pulled out past "c", and "d" is pushed in past "b".
+fn set_up_upheaval() -> TestClient {
+  finish_round()
+  ann = add_key("ann", "agent")
+  ids = [("a", 1.0), ("b", 20.0), ("c", 30.0), ("d", 100.0), ("e", 400.0)].map(
+    ((name, x)) => register(ann, name, at(x))
+  )
+  _ = report(ann, ids[0], [(ids[4], 0.0)])
+  _ = report(ann, ids[3], [(ids[4], 680.0)])
+  ann
+}
+
+test "paging neither repeats nor skips while rounds reorder the endpoints" {
+  with_server(settings: ["MIN_SAMPLES=1"], () => {
+    ann = set_up_upheaval()
+    expect names_by_page(ann, each(1, 2), finish_round) == "a b c d e"
+    expect names(scene.search(ann, "")) != "a b c d e"
+  })
+}
+
+test "endpoints that come and go between pages don't disturb the rest" {
+  with_server(settings: ["MIN_SAMPLES=1"], () => {
+    ann = set_up_upheaval()
+    next = scene.search(ann, "", "&limit=2").text_at("next")
+    _ = ann.delete("/endpoints/2")
+    _ = register(ann, "before", at(0.0))
+    _ = report(ann, register(ann, "later", at(50.0)), [(3, 9000.0)])
+    finish_round()
+    kill()
+    start([])
+    expect names(scene.search(ann, "", "&after={next}")) == "c later d e"
+  })
+}
+
+test "a page is refused once its positions are gone, or if it's from elsewhere" {
+  with_server(settings: ["MIN_SAMPLES=1"], () => {
+    ann = set_up_upheaval()
+    next = scene.search(ann, "", "&limit=2").text_at("next")
+    expect ann.get("/lookup?x=1&y=0&z=0&after={next}").text_at("code") == "position_changed"
+
+    finish_round()
+    move_clock(290s)
+    finish_round()
+    expect names(scene.search(ann, "", "&after={next}")) == "c d e"
+
+    move_clock(10s)
+    finish_round()
+    expect scene.search(ann, "", "&after={next}").status() == 410
+    expect test_db.rows("select 1 from coordinates where round <= 1").is_empty()
   })
 }

@@ -70,5 +70,5 @@ fn save(edit tx: Tx, found: Layout?, outcomes: List<Outcome>) {
   tx.must_change("update {tables.layouts} set replaced_at = now() where round = {last.round}")
   tx.execute("insert into {tables.layouts} (round, relax_at) values ({round}, now() + {pause})")
   _ = tx.insert_all(tables.coordinates, outcomes.map(outcome => Coordinates { round, outcome }))
-  tx.execute("delete from {tables.layouts} where replaced_at is not null")
+  tx.execute("delete from {tables.layouts} where replaced_at < now() - {layouts.kept_for}")
 }
