@@ -77,3 +77,17 @@ test "when one name is registered twice at once, only one gets it" {
     expect tasks.map_index(2, _ => try_register(ann, "a").status()).sorted() == [201, 409]
   })
 }
+
+test "an agent's last place goes to just one of two who ask at once" {
+  nearly_full: Sql = """
+    insert into api_key (name, role, token_hash) values ('ann', 'agent', 'to be replaced');
+    insert into endpoint (agent_id, name, address, labels, x, y, z)
+    select 1, n::text, 'a:80', '\{}', 0, 0, 0 from generate_series(1, 9999) n
+    """
+
+  with_server(inserts: [nearly_full], () => {
+    ann = scene.with_token("ann", operator().post("/keys/1/token", "").text_at("token"))
+    expect tasks.map_index(2, i => try_register(ann, "new {i}").status()).sorted() == [201, 409]
+    expect try_register(add_key("bo", "agent"), "own").status() == 201
+  })
+}
