@@ -8,9 +8,24 @@
 
 ## Rules that must always hold
 1. A lookup never gives me an endpoint that fails my search.
-2. My key never shows me an endpoint that its rule hides.
+2. A lookup never gives me an endpoint that my key's rule hides.
 3. Results come nearest first, with ties by id, and paging never repeats or skips an endpoint.
 4. In one round, an endpoint with fewer samples than the minimum moves at most its damping fraction of the full step.
 5. An endpoint with no samples stays where it was placed.
 6. Only my agent changes my endpoints or reports from them, and only the operator changes keys, rules and labels.
 7. A round is applied whole and once, however many replicas run or crash.
+
+## Other rules
+- An endpoint's full step is a quarter of the mean force of its springs. A spring's force is the measured latency less the predicted one.
+- There's one spring for each endpoint and peer that it reports to. Its length is the mean of the first eight samples, and each later one counts for an eighth. Samples don't expire.
+- Each spring leans a microsecond off its line, so that endpoints at one point or on one line can spread out.
+- Springs can come to rest with an error left, even where an exact layout exists.
+- An endpoint's `position` and `samples` are as of the last round. One that loses all of its samples stays where it had got to.
+- Positions are within 100,000 ms of the origin on each axis, and an endpoint that's pushed further stops there. A reported time is 0 to 60,000 ms.
+- A lookup's later pages keep its first page's positions, but use the key's rule and the endpoints' labels as they are now. An endpoint that's registered meanwhile ranks where it was placed. A page that's asked for from another position gets 400.
+- A key's rule applies to its own endpoints too, in lookups and as peers. Under /endpoints, an agent always reaches its own. The operator's lookups see everything.
+- A report lists any peer that's missing or hidden as `unknown`, and records the rest. One that names the endpoint itself is refused whole.
+- Deleting a key deletes its endpoints, and deleting an endpoint deletes the samples from it and to it. Replacing a token keeps them.
+- An endpoint's name is unique among its agent's, and can't change. Agents are trusted about their own labels and times.
+- A label can't be removed or change its kind. A value that's undeclared or of another kind gets 400. A text has up to 200 characters, and a number up to 40, with no exponent.
+- Past a quota, a write gets 409: 500 labels, 10,000 endpoints for each key, and 1,000 peers that one endpoint reports to. A report has up to 1,000 samples, a rule up to 4,000 bytes, and a body up to 64 KiB.

@@ -1,3 +1,68 @@
 # Latency Coordinate Registry
 
-An HTTP service on Postgres that finds the nearest endpoints by predicted latency. SPEC.md describes it.
+An HTTP service that finds the nearest replica without pinging them all. Agents register labeled endpoints and report round-trip times. In the background, each measured latency acts as a spring in a three-dimensional space, so that distance comes to predict milliseconds. A client sends a search and its position, and gets the matching endpoints, nearest first.
+
+## Running it
+It needs Postgres 14 or later. Any number of copies can share one database.
+
+    export ADMIN_TOKEN=$(openssl rand -hex 16)
+    stet run        # serves http://127.0.0.1:8080, on a development database
+    stet release    # writes a release to out/, which runs on the Postgres in DATABASE_URL
+
+| Setting | Default | Meaning |
+|-|-|-|
+| `ADMIN_TOKEN` | required | The operator's token, of at least 16 bytes |
+| `HOST`, `PORT`, `HOSTS` | 127.0.0.1, 8080 | Where it listens, and the names that it answers to |
+| `ROUND_SECONDS` | 5 | The pause between relaxation rounds |
+| `MIN_SAMPLES` | 8 | An endpoint with fewer samples is damped |
+| `DAMPING` | 0.25 | The fraction of its full step that a damped endpoint takes, unless it has its own |
+
+While it runs, make an agent's key, register two endpoints, report a time and look one up:
+
+    api() { token=$1 path=$2; shift 2; curl -s "127.0.0.1:8080$path" -H "Authorization: Bearer $token" "$@"; }
+    KEY=$(api "$ADMIN_TOKEN" /keys --json '{"name": "paris", "role": "agent", "rule": "region = \"eu\""}' | cut -d '"' -f 6)
+    api $KEY /endpoints --json '{"name": "web", "address": "10.0.0.1:80", "labels": {"region": "eu", "role": "web"}}'
+    api $KEY /endpoints --json '{"name": "c1", "address": "10.0.0.2:6379", "labels": {"region": "eu", "role": "cache", "version": 3}}'
+    api $KEY /endpoints/1/samples --json '{"samples": [{"to": 2, "rtt_ms": 12.5}]}'
+    api $KEY /endpoints/1
+    api $KEY /lookup -G -d x=0 -d y=0 -d z=0 --data-urlencode 'search=role = "cache" and version >= 3'
+
+## Routes
+| Caller | Route | Body or query |
+|-|-|-|
+| Operator | `POST /keys` | `name`, `role` (`agent` or `client`) and `rule`. The token is shown once |
+| | `PUT /keys/:id/rule` | `rule` |
+| | `GET /keys`, `DELETE /keys/:id`, `POST /keys/:id/token` | The last replaces the key's token |
+| | `PUT /labels/:name` | `kind` (`text`, `number` or `bool`). `region`, `role` and `version` are there already |
+| Agent, for its own endpoints | `POST /endpoints` | `name`, `address`, and optionally `labels`, `damping` and `position` (`x`, `y`, `z`, by default the origin) |
+| | `PUT /endpoints/:id` | `address`, `labels`, and optionally `damping`. It replaces all three |
+| | `GET /endpoints`, `GET /endpoints/:id`, `DELETE /endpoints/:id` | |
+| | `POST /endpoints/:id/samples` | `samples`, each with `to` and `rtt_ms` |
+| | `DELETE /endpoints/:id/samples` | Forgets what this endpoint has reported |
+| Any key | `GET /lookup` | `x`, `y`, `z`, and optionally `search`, `limit` (20, at most 100) and `after` |
+| | `GET /labels` | |
+| Anyone | `GET /healthz` | |
+
+A list has `items`, and a `next` to send as `after` unless it's the last page. A lookup's items each have an `endpoint` and its `predicted_ms`. A client's own position is that of an endpoint beside it. To retry a report without counting it twice, send an `idempotency-key` header.
+
+A **search**, or a key's visibility **rule**, can name any declared label, `id`, `agent_id`, `name` and `address`. A search can also name `samples` and `predicted_ms`. Both have `=`, `!=`, `<`, `<=`, `>`, `>=`, `in (…)`, `contains`, `starts_with`, `like`, `and`, `or`, `not`, `true` and `false`. A missing label is `null`, so it fails every comparison with a value, and passes a negated one such as `!=`.
+
+## What's proved and what's tested
+**Proved,** of the function that moves one endpoint, given its full step and its count of samples:
+- With no samples, it stays exactly where it is.
+- With fewer than the minimum, it moves at most its damping fraction of the full step. With any number, it moves at most the full step. Both hold along each axis, to within 1e-9 ms of rounding.
+
+It's also proved that adding a spring to a round moves nothing, and gives samples to no endpoint but the spring's two ends.
+
+**Only tested:**
+- Working out the full step and the count, that endpoints do move and settle, and loading and saving a round. Each round is applied whole and once under simulated crashes and lost connections.
+- That a lookup keeps to the search and the key's rule, in the right order. It's compared with a plain model on random rules and searches.
+- That paging neither repeats nor skips, with ties, rounds and restarts between pages.
+- That only an endpoint's agent changes it, and only the operator changes keys and labels.
+
+**Checked at run time:** the ranges of positions, latencies, fractions and steps.
+
+test/replicas.py runs two real copies on one database, and slow/full_size.sh does so with 10,000 endpoints and 320,000 springs. At that size a lookup took about 40 ms on four cores, and a round under a second. A lookup reads every endpoint that its key may see, so its time grows with them.
+
+## The code
+In src/, space, springs and relaxation are the arithmetic, rounds runs it, and layouts has its saved results. access says who may reach which rows, and database has the tables. api_keys, labels, endpoints, samples and lookup have the routes.
