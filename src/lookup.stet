@@ -3,6 +3,7 @@ import error
 import filters
 import json { Json }
 import sql { Row }
+import url
 import server/db { Page, Tx }
 import server/db_query
 import server/http
@@ -28,10 +29,24 @@ data Lookup is http.Query {
   after: Text? = none,
 }
 
+const parameters: [Str] = ["search", "x", "y", "z", "limit", "after"]
+
+// The library skips a name that it doesn't know, so a misspelled `search` would match everything.
+fn check_parameters(request: http.Request) {
+  (_, query) = request.target().cut('?')
+  for given in url.parse_query(query else "") {
+    if not parameters.has(given.name) {
+      refusal = error.bad_request("isn't one of a lookup's parameters", code: "unknown_parameter")
+      fail error.with_field(refusal, given.name)
+    }
+  }
+}
+
 data Match is Json { endpoint: Located, predicted_ms: F64 }
 data Matches is Json { items: List<Match>, next: Text? }
 
-fn look_up(viewer: Viewer, edit tx: Tx, lookup: Lookup) -> Matches {
+fn look_up(viewer: Viewer, edit tx: Tx, request: http.Request, lookup: Lookup) -> Matches {
+  check_parameters(request)
   from = Vector { x: lookup.x, y: lookup.y, z: lookup.z }
   search = if lookup.search.is_blank() {
     filters.everything()

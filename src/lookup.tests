@@ -72,6 +72,23 @@ test "a bad lookup is refused" {
   })
 }
 
+test "a parameter that's misspelled or repeated is refused, and not skipped" {
+  with_server(() => {
+    cy = set_up_fleet()
+    is_db = `role = "db"`.percent_encode()
+    for name in ["serach", "Search", "search[]", "search ", "afer", "limt", ""] {
+      refused = cy.get("/lookup?x=0&y=0&z=0&{name.percent_encode()}={is_db}")
+      expect refused.status() == 400 and refused.text_at("code") == "unknown_parameter"
+    }
+
+    expect cy.get("/lookup?serach&x=0&y=0&z=0").text_at("field") == "serach"
+    expect cy.get("/lookup?x=0&y=0&z=0&search={is_db}&search=").status() == 400
+
+    // A client's library may escape a name, leave a value empty or add a last `&`.
+    expect names(cy.get("/lookup?%73earch={is_db}&after=&limit=9&z=0&y=0&x=0&")) == "db"
+  })
+}
+
 test "a position that's too near to square doesn't break a lookup" {
   with_server(() => {
     ann = add_key("ann", "agent")
