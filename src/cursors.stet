@@ -1,23 +1,39 @@
 // A lookup's place among its pages. Distances change with every round, and with the client's own
-// position, so a place in their order only means something if both of those stay the same.
+// position, so a place in their order only means something if both of those stay the same. And
+// under another search, it would skip whatever that one finds before it.
 import codec
 import error
 import json { Json }
+import sha256
 import ./space { Position }
 
 // `after` is the last row's distance and id, as db_query writes them. A client could forge any of
 // this, but that only picks another place among the endpoints that it may see.
-pub data Cursor is Json { round: Int, from: Position, after: Text }
+pub data Cursor is Json { round: Int, from: Position, search_digest: Text, after: Text }
+
+// A cursor has this in place of its search, which may already take up most of a request.
+pub fn digest(search: Str) -> Text { codec.hex(sha256.sha256(search)[..16]) }
 
 pub fn Cursor.encode(self) -> Text { codec.base64_url(json.encode(self)) }
 
-// Reads the cursor of a client that says it's at `from`.
-pub fn decode(text: Str, from: Position) -> Cursor {
+// Reads the cursor of a client that says it's at `from`, and asks for `search`.
+pub fn decode(text: Str, from: Position, search: Str) -> Cursor {
+  claim succeeds
+    == (try_decode(text) is some(sent)
+      and sent.from == from
+      and sent.search_digest == digest(search))
+  claim if succeeds { identical(try_decode(text), some(result)) }
+
   cursor = try_decode(text) else fail error.bad_request("`after` isn't a page's `next`.")
   error.check(
     cursor.from == from,
     "Every page of a lookup has to be from the same position.",
     code: "position_changed",
+  )
+  error.check(
+    cursor.search_digest == digest(search),
+    "Every page of a lookup has to have the same search.",
+    code: "search_changed",
   )
   cursor
 }
@@ -26,12 +42,18 @@ fn try_decode(text: Str) -> Cursor? {
   json.try_decode<Cursor>(try (try codec.from_base64(text)).utf8())
 }
 
-test "a cursor reads back exactly, from its own position alone" (round: Int, after: Text) {
+test "a cursor reads back exactly, for its own position and search alone" (
+  round: Int,
+  search: Text,
+  after: Text,
+) {
   from = space.Vector { x: 0.1 + 0.2, y: -1e5, z: 5e-324 }
-  cursor = Cursor { round, from, after }
-  expect decode(cursor.encode(), from) == cursor
-  expect decode(cursor.encode(), space.Vector { ..from, x: 0.3 }) fails error.Error {
+  cursor = Cursor { round, from, search_digest: digest(search), after }
+  expect decode(cursor.encode(), from, search) == cursor
+  expect decode(cursor.encode(), space.Vector { ..from, x: 0.3 }, search) fails error.Error {
     status: 400,
     ..,
   }
+
+  expect decode(cursor.encode(), from, search + "0") fails error.Error { status: 400, .. }
 }

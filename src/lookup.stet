@@ -54,7 +54,7 @@ fn look_up(viewer: Viewer, edit tx: Tx, request: http.Request, lookup: Lookup) -
     filters.parse(lookup.search)
   }
 
-  (round, after) = where_to_begin(edit tx, lookup.after, from)
+  (round, after) = where_to_begin(edit tx, lookup.after, from, lookup.search)
 
   // Only positions are as of that round. The rule and the labels are always those of now.
   known = labels.declared(edit tx)
@@ -62,16 +62,17 @@ fn look_up(viewer: Viewer, edit tx: Tx, request: http.Request, lookup: Lookup) -
   query = db_query.build("candidates", search, nearest_first, _ => candidates(visible, known, from))
   page = query.page_in<Rank>(edit tx, db.PageRequest { after, limit: lookup.limit })
 
+  search_digest = cursors.digest(lookup.search)
   Matches {
     items: matches(edit tx, visible, page.items),
-    next: page.next.map(last => Cursor { round, from, after: last }.encode()),
+    next: page.next.map(last => Cursor { round, from, search_digest, after: last }.encode()),
   }
 }
 
 // Returns the round whose positions to rank by, and the place in that ranking.
-fn where_to_begin(edit tx: Tx, after: Str?, from: Position) -> (Int, Text?) {
+fn where_to_begin(edit tx: Tx, after: Str?, from: Position, search: Str) -> (Int, Text?) {
   text = after else return (layouts.latest_round(edit tx), none)
-  cursor = cursors.decode(text, from)
+  cursor = cursors.decode(text, from, search)
   if not layouts.is_kept(edit tx, cursor.round) {
     fail error.new(
       410,

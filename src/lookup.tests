@@ -156,6 +156,25 @@ test "endpoints that come and go between pages don't disturb the rest" {
   })
 }
 
+test "a page is refused if its `after` came from another search" {
+  with_server(() => {
+    cy = set_up_fleet()
+    next = scene.search(cy, `role = "cache"`, "&limit=2").text_at("next")
+
+    // Each of these finds "old", which is before that place and would be skipped.
+    for other in ["", "version < 3", `role = "cache" or true`] {
+      refused = scene.search(cy, other, "&after={next}")
+      expect refused.status() == 400 and refused.text_at("code") == "search_changed"
+    }
+
+    expect cy.get("/lookup?x=0&y=0&z=0&after={next}").text_at("code") == "search_changed"
+
+    // The page's size may change, and so may how the search is escaped.
+    expect names(cy.get("/lookup?x=0&y=0&z=0&search=role+%3d+%22cache%22&limit=7&after={next}"))
+      == "far"
+  })
+}
+
 test "a page is refused once its positions are gone, or if it's from elsewhere" {
   with_server(settings: ["MIN_SAMPLES=1"], () => {
     ann = set_up_upheaval()
