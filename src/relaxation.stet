@@ -46,15 +46,24 @@ spec fn moves_at_most(from: Vector, to: Vector, step: Vector, fraction: F64) -> 
     and (to.z - from.z).abs() <= fraction * step.z.abs() + 1e-9
 }
 
+// It takes just that fraction of the step, unless the edge of the space stops it.
+spec fn moves_by(from: Vector, to: Vector, step: Vector, fraction: F64) -> Bool {
+  to.x == (from.x + step.x * fraction).clamp(-100_000.0, 100_000.0)
+    and to.y == (from.y + step.y * fraction).clamp(-100_000.0, 100_000.0)
+    and to.z == (from.z + step.z * fraction).clamp(-100_000.0, 100_000.0)
+}
+
 fn moved(from: Position, full_step: Step, fraction: Fraction) -> Position {
   claim moves_at_most(from, result, full_step, fraction)
   claim moves_at_most(from, result, full_step, 1.0)
+  claim moves_by(from, result, full_step, fraction)
 
   space.nearest_inside(from + full_step * fraction)
 }
 
 fn Start.outcome(self, full_step: Step, samples: Int, settings: Settings) -> Outcome {
   claim result.endpoint_id == @id and result.samples == samples
+  claim @is_moved_to(result.position, full_step, samples, settings)
   claim if samples == 0 { identical(result.position, @position) }
   claim if samples < settings.min_samples {
     moves_at_most(@position, result.position, full_step, @damping else settings.damping)
@@ -76,14 +85,37 @@ fn Start.outcome(self, full_step: Step, samples: Int, settings: Settings) -> Out
 type Body { start: Start, load: Load = Load {} }
 
 // Springs are added one by one, so a round's memory depends only on the number of endpoints.
-pub type Round { bodies: Map<Int, Body> }
+// `starts` and `springs` are all that it has been given, and only proofs have those.
+pub type Round {
+  bodies: Map<Int, Body>,
+  pub readonly starts: ProofOnly<List<Start>>,
+  pub readonly springs: ProofOnly<List<Spring>> = proof_only([]),
+}
+  // There's a body for each start, in order, and none has moved.
+  claim @bodies.size == @starts.size
+  claim every i, entry in @bodies.entry_list() {
+    entry.key == @starts[i].id and identical(entry.value.start, @starts[i])
+  }
+  claim every id: Int { identical(@bodies.get(id)?.start, start_of(id, @starts)) }
+  // Each one's load is that of its own springs.
+  claim every id, body in @bodies {
+    body.load.samples == sample_count(id, @starts, @springs)
+      and body.load.springs == spring_count(id, @starts, @springs)
+      and identical(body.load.force, total_force(id, @starts, @springs))
+  }
 
 pub fn Round.new(starts: [Start]) -> Round {
-  Round { bodies: Map.of(starts, start => (start.id, Body { start })) }
+  claim identical(result.starts, starts) and result.springs.is_empty()
+
+  bodies = Map.of(starts, start => (start.id, Body { start }))
+  if bodies.size != starts.size { panic("no two endpoints have the same id") }
+  Round { bodies, starts: proof_only(starts) }
 }
 
 // If an end was registered after the round began, the spring waits for the next one.
 pub fn Round.add(edit self, spring: Spring) {
+  claim identical(@starts, old @starts) and identical(@springs, old @springs + [spring])
+
   // No endpoint moves yet, and only the spring's own ends gain samples.
   claim every id, before in old @bodies {
     @bodies.get(id) is some(after)
@@ -91,6 +123,7 @@ pub fn Round.add(edit self, spring: Spring) {
       and (id == spring.from_id or id == spring.to_id or identical(after.load, before.load))
   }
 
+  @springs = proof_only(@springs + [spring])
   from = @bodies.get(spring.from_id) else return
   to = @bodies.get(spring.to_id) else return
   force = spring.force(from.start.position, to.start.position)
@@ -99,6 +132,82 @@ pub fn Round.add(edit self, spring: Spring) {
 }
 
 pub fn Round.outcomes(self, settings: Settings) -> List<Outcome> {
+  claim is_one_round(@starts, @springs, settings, result)
+
+  // An endpoint that no spring touches has no samples, and stays exactly where it is.
+  claim every i, start in @starts {
+    if @springs.all(spring => spring.from_id != start.id and spring.to_id != start.id) {
+      result[i].samples == 0 and identical(result[i].position, start.position)
+    }
+  }
+
   @bodies.values()
     .map(body => body.start.outcome(body.load.full_step(), body.load.samples, settings))
+}
+
+// ## What a whole round has to do
+// The code above doesn't call any of these, so a slip in it doesn't change them.
+
+// Every endpoint has one outcome, in order. Its count and its full step come from its own springs.
+pub spec fn is_one_round(
+  starts: [Start],
+  springs: [Spring],
+  settings: Settings,
+  outcomes: [Outcome],
+) -> Bool {
+  outcomes.size == starts.size and every i, start in starts {
+    outcomes[i].endpoint_id == start.id
+      and outcomes[i].samples == sample_count(start.id, starts, springs)
+      and start.is_moved_to(
+        outcomes[i].position,
+        full_step_of(start.id, starts, springs),
+        outcomes[i].samples,
+        settings,
+      )
+  }
+}
+
+// It says both what the move is, and that it's never too far.
+spec fn Start.is_moved_to(
+  self,
+  to: Vector,
+  full_step: Vector,
+  samples: Int,
+  settings: Settings,
+) -> Bool {
+  if samples == 0 { return identical(to, @position) }
+  fraction = if samples >= settings.min_samples { 1.0 } else { @damping else settings.damping }
+  moves_by(@position, to, full_step, fraction) and moves_at_most(@position, to, full_step, fraction)
+}
+
+spec fn start_of(id: Int, starts: [Start]) -> Start? { starts.first_where(start => start.id == id) }
+
+// How many of the spring's ends are on this endpoint. It's 0 unless the round has both ends.
+spec fn ends_on(id: Int, starts: [Start], spring: Spring) -> Int {
+  if start_of(spring.from_id, starts) is none or start_of(spring.to_id, starts) is none { return 0 }
+  (if spring.from_id == id { 1 } else { 0 }) + (if spring.to_id == id { 1 } else { 0 })
+}
+
+spec fn spring_count(id: Int, starts: [Start], springs: [Spring]) -> Int {
+  springs.sum(spring => ends_on(id, starts, spring))
+}
+
+spec fn sample_count(id: Int, starts: [Start], springs: [Spring]) -> Int {
+  springs.sum(spring => ends_on(id, starts, spring) * spring.samples)
+}
+
+// Floats round as they're added, so this goes in the order that the springs came.
+spec fn total_force(id: Int, starts: [Start], springs: [Spring]) -> Vector {
+  last = springs.last() else return space.zero
+  var total = total_force(id, starts, springs[..springs.size - 1])
+  from = start_of(last.from_id, starts) else return total
+  to = start_of(last.to_id, starts) else return total
+  if last.from_id == id { total = total + last.force(from.position, to.position) }
+  if last.to_id == id { total = total + -last.force(from.position, to.position) }
+  total
+}
+
+spec fn full_step_of(id: Int, starts: [Start], springs: [Spring]) -> Vector {
+  count = spring_count(id, starts, springs)
+  if count == 0 { space.zero } else { total_force(id, starts, springs) / F64(count) * 0.25 }
 }

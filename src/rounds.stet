@@ -48,14 +48,36 @@ pub fn run() {
 fn begin(edit _tx: Tx, layout: Layout, _was_cut_short: Bool) -> Int? { layout.round }
 
 fn relax(last_round: Int) -> List<Outcome> {
+  // It returns one round of all that it read, under the server's settings.
+  claim if succeeds {
+    any load(number) returned round {
+      any settings.Given<Schedule>.get() returned schedule {
+        number == last_round
+          and relaxation.is_one_round(round.starts, round.springs, schedule.relaxation, result)
+      }
+    }
+  }
+
+  load(last_round).outcomes(settings.Given<Schedule>.get().relaxation)
+}
+
+fn load(last_round: Int) -> Round {
+  claim if succeeds {
+    any db.all<Start>(_) returned starts { identical(result.starts, starts) }
+  }
+
   tables = access.for_rounds()
   located = layouts.locate(tables.endpoints, last_round)
   var round = Round(db.all<Start>("select id, x, y, z, damping from {located}"))
-  db.each_batch<Spring>(
-    "select * from {tables.springs}",
-    batch => for spring in batch { round.add(spring) },
-  )
-  round.outcomes(settings.Given<Schedule>.get().relaxation)
+  db.each_batch<Spring>("select * from {tables.springs}", batch => add_batch(edit round, batch))
+  round
+}
+
+fn add_batch(edit round: Round, batch: [Spring]) {
+  claim identical(round.starts, old round.starts)
+  claim identical(round.springs, old round.springs + batch)
+
+  for spring in batch { round.add(spring) }
 }
 
 data Coordinates is Row { round: Int, outcome: Outcome }
