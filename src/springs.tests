@@ -27,6 +27,21 @@ test "an end that's placed to cancel the tilt still has a direction" {
   expect (force.length() - 19.999).abs() < 1e-9
 }
 
+// The claims only cover calls that return, and one spring that panicked would stop every round.
+test "every spring has a force, however near or far its ends are" (
+  from_id: Int,
+  to_id: Int,
+  rtt_ms: Latency,
+) {
+  one = spring(rtt_ms, from_id, to_id)
+  corner = Vector { x: space.reach, y: -space.reach, z: space.reach }
+  speck = Vector { x: 5e-324, y: -1e-200, z: 0.0 }
+  places = [space.zero, speck, one.tilt(), -one.tilt(), one.tilt() * 0.5, corner, -corner]
+  for from in places {
+    for to in places { expect one.force(from, to).is_within(350_000.0) }
+  }
+}
+
 test "a spring's length is the mean of its first samples, and then follows the latest" {
   var measured = spring(10.0).with_sample(20.0).with_sample(60.0)
   expect measured == Spring { from_id: 1, to_id: 2, rtt_ms: 30.0, samples: 3 }
