@@ -46,6 +46,37 @@ data Match is Json { endpoint: Located, predicted_ms: F64 }
 data Matches is Json { items: List<Match>, next: Text? }
 
 fn look_up(viewer: Viewer, edit tx: Tx, request: http.Request, lookup: Lookup) -> Matches {
+  // What's ranked and what's shown both come from the caller's own rows. A proof can't see what
+  // their SQL does, so that's tested against a model.
+  claim before layouts.locate(rows, _) {
+    any Viewer.endpoints(whose, _) returned allowed {
+      identical(whose, viewer) and identical(allowed, rows)
+    }
+  }
+
+  claim before candidates(rows, _, position) {
+    any layouts.locate(_, _) returned located { identical(located, rows) }
+      and position == Vector { x: lookup.x, y: lookup.y, z: lookup.z }
+  }
+
+  claim before matches(_, rows, _) {
+    any layouts.locate(_, _) returned located { identical(located, rows) }
+  }
+
+  // A later page has the positions of its cursor's round, and passes that round on.
+  claim before layouts.locate(_, round) {
+    if lookup.after is some(after) {
+      any cursors.decode(text, _, search) returned cursor {
+        text == after and search == lookup.search and cursor.round == round
+      }
+    }
+  }
+
+  claim before Cursor.encode(next) {
+    any layouts.locate(_, round) returned _ { next.round == round }
+      and next.search_digest == cursors.digest(lookup.search)
+  }
+
   check_parameters(request)
   from = Vector { x: lookup.x, y: lookup.y, z: lookup.z }
   search = if lookup.search.is_blank() {
@@ -59,7 +90,8 @@ fn look_up(viewer: Viewer, edit tx: Tx, request: http.Request, lookup: Lookup) -
   // Only positions are as of that round. The rule and the labels are always those of now.
   known = labels.declared(edit tx)
   visible = layouts.locate(viewer.endpoints(known), round)
-  query = db_query.build("candidates", search, nearest_first, _ => candidates(visible, known, from))
+  ranked = candidates(visible, known, from)
+  query = db_query.build("candidates", search, nearest_first, _ => ranked)
   page = query.page_in<Rank>(edit tx, db.PageRequest { after, limit: lookup.limit })
 
   search_digest = cursors.digest(lookup.search)
@@ -119,6 +151,13 @@ fn candidates(visible: sql.Rows<Located>, known: [Label], from: Position) -> db_
 data Rank is Row { id: Int, predicted_ms: F64 }
 
 fn matches(edit tx: Tx, visible: sql.Rows<Located>, ranks: [Rank]) -> List<Match> {
+  // The reply keeps the database's order, and drops nothing.
+  claim if succeeds {
+    result.size == ranks.size and every i, rank in ranks {
+      result[i].endpoint.id == rank.id and identical(result[i].predicted_ms, rank.predicted_ms)
+    }
+  }
+
   found = tx.all<Located>("select * from {visible} where id = any({ranks.map(rank => rank.id)})")
   ranks.map(rank => Match {
     endpoint: found.first_where(endpoint => endpoint.id == rank.id)
