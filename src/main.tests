@@ -3,116 +3,126 @@ import json
 import random { Rng }
 import server/access_test { Customer }
 import server/scenarios { TestClient }
-import ./scene { add_key, at, operator, register, report, with_server }
+import ./model { Condition, Field, Operator, Site }
+import ./scene { add_key, finish_round, operator, register, report, with_server }
+import ./space { Vector }
 
 with scenarios
 with Keys, keys.KeyChecks = scene.server_keys()
 
-// ## A model of a lookup
-// It shares no code with the server. Sites are on a small grid, so that many are tied.
+// ## Lookups
 
-data Spot { x: Int, y: Int, z: Int }
-data Site { id: Int, spot: Spot, region: Text?, version: Int? }
+data Shown is json.Json { id: Int, position: Vector, samples: Int }
+data Found is json.Json { endpoint: Shown, predicted_ms: F64 }
+data FoundPage is json.Json { items: List<Found>, next: Text? }
 
-fn any_spot(edit rng: Rng) -> Spot { Spot { x: rng.below(3), y: rng.below(3), z: rng.below(3) } }
-
-fn squared_distance(a: Spot, b: Spot) -> Int {
-  (a.x - b.x).pow(2) + (a.y - b.y).pow(2) + (a.z - b.z).pow(2)
-}
-
-const regions: List<Text> = ["eu", "us", "it's"]
-
-fn add_site(edit rng: Rng, agent: TestClient, name: Str) -> Site {
-  spot = any_spot(edit rng)
-  region: Text? = regions.get(rng.below(4))
-  version: Int? = if rng.chance(0.8) { rng.below(12) } else { none }
-
-  var given = List<Text>()
-  if region is some(text) { given.push("\"region\":\"{text}\"") }
-  if version is some(number) { given.push("\"version\":{number}") }
-  fields = "{at(F64(spot.x), F64(spot.y), F64(spot.z))},\"labels\":\{{given.join(",")}}"
-  Site { id: register(agent, name, fields), spot, region, version }
-}
-
-// A filter's text, and whether each site passes it.
-data Condition { text: Text, passes: List<Bool> }
-
-fn any_comparison(edit rng: Rng, sites: [Site]) -> Condition {
-  (region, n) = (regions[rng.below(3)], rng.below(12))
-  match rng.below(6) {
-    0 => Condition {
-      text: "region = \"{region}\"",
-      passes: sites.map(site => site.region == region),
-    }
-    1 => Condition {
-      text: "region != \"{region}\"",
-      passes: sites.map(site => site.region != region),
-    }
-    2 => Condition {
-      text: "version >= {n}",
-      passes: sites.map(site => site.version is some(v) and v >= n),
-    }
-    3 => Condition {
-      text: "version < {n}",
-      passes: sites.map(site => site.version is some(v) and v < n),
-    }
-    4 => Condition { text: "version = null", passes: sites.map(site => site.version is none) }
-    else => Condition { text: "id > {n}", passes: sites.map(site => site.id > n) }
+fn Site.as_found(self) -> Found {
+  samples = @number(:samples).to_int() else panic("it's a count")
+  Found {
+    endpoint: Shown { id: @id, position: @position, samples },
+    predicted_ms: @number(:predicted_ms),
   }
 }
 
-fn any_condition(edit rng: Rng, sites: [Site], depth: Int) -> Condition {
-  if depth == 0 { return any_comparison(edit rng, sites) }
-  a = any_condition(edit rng, sites, rng.below(depth))
-  b = any_condition(edit rng, sites, depth - 1)
-  match rng.below(4) {
-    0 => Condition { text: "not ({a.text})", passes: a.passes.map(passes => not passes) }
-    1 => Condition {
-      text: "({a.text}) and ({b.text})",
-      passes: List.filled_by(sites.size, i => a.passes[i] and b.passes[i]),
-    }
-    else => Condition {
-      text: "({a.text}) or {b.text}",
-      passes: List.filled_by(sites.size, i => a.passes[i] or b.passes[i]),
-    }
-  }
-}
-
-fn ids_on_every_page(client: TestClient, search: Str, from: Spot, limit: Int) -> List<Int> {
-  path = "/lookup?x={from.x}&y={from.y}&z={from.z}&limit={limit}&search={search.percent_encode()}"
-  var ids = List<Int>(), after = ""
+// Checks every page of a lookup, and calls `between` before each but the first.
+fn expect_pages(client: TestClient, path: Str, limit: Int, wanted: [Site], between: fn()) {
+  var after = "", done = 0
   loop {
-    page = client.get("{path}&after={after}")
-    for i in 0..page.int_at("items.size") { ids.push(page.int_at("items.{i}.endpoint.id")) }
-    after = json.parse(page.body).at("next").opt_text() else return ids
-    expect page.int_at("items.size") == limit
+    reply = client.get("{path}&after={after}")
+    expect reply.status() == 200
+    page = json.decode<FoundPage>(reply.body)
+    expect page.items == wanted[done..].first_items(limit).map(site => site.as_found())
+    done += page.items.size
+
+    // There's a `next` just when there's more to see, so it never hints at a hidden endpoint.
+    expect (page.next is not none) == (done < wanted.size)
+    after = page.next else return
+    between()
   }
 }
 
-test "lookups match the model, for random rules, searches and page sizes" {
+fn passing(sites: [Site], rule: Condition, search: Condition) -> List<Site> {
+  sites.filter(site => rule.ids.has(site.id) and search.ids.has(site.id))
+}
+
+// The client's key has the id 3.
+fn set_rule(rule: Str) {
+  expect operator().put("/keys/3/rule", json.object().put("rule", rule).finish()).status() == 204
+}
+
+// Rounds move about half of the sites, and the rest stay tied on their grid.
+fn set_up_fleet(edit rng: Rng) -> (List<TestClient>, TestClient, List<Site>) {
+  finish_round()
+  agents: List<TestClient> = [add_key("ann", "agent"), add_key("bo", "agent")]
+  client = add_key("cy", "client")
+  var sites = model.add_sites(edit rng, agents, 30)
+  model.add_springs(edit rng, agents, sites[..15], 25)
+  finish_round()
+  model.follow_round(edit sites, agents)
+  (agents, client, sites)
+}
+
+test "lookups match the model, for random rules, searches and page sizes, while rounds run" {
   set_time_limit(2m)
-  with_server(() => {
-    var rng = random.new(each(0..3)), total = 0
-    (ann, cy) = (add_key("ann", "agent"), add_key("cy", "client"))
-    sites = List.filled_by(30, i => add_site(edit rng, ann, "site {i}"))
+  with_server(settings: ["MIN_SAMPLES=4"], () => {
+    var rng = random.new(each(0..3)), total = 0, reordered = 0
+    var (agents, cy, sites) = set_up_fleet(edit rng)
     for _ in 0..40 {
-      (rule, search) = (any_condition(edit rng, sites, 2), any_condition(edit rng, sites, 3))
-      from = any_spot(edit rng)
-      expect operator().put("/keys/2/rule", json.object().put("rule", rule.text).finish()).status()
-        == 204
+      (from, limit) = (model.any_spot(edit rng), 1 + rng.below(9))
+      ranked = model.ranked(sites, from)
+      rule = model.any_condition(edit rng, ranked, model.rule_fields(), 2)
+      search = model.any_condition(edit rng, ranked, Field.all, 3)
+      set_rule(rule.text)
 
-      var wanted = List<Site>()
-      for i, site in sites {
-        if rule.passes[i] and search.passes[i] { wanted.push(site) }
-      }
+      wanted = passing(ranked, rule, search)
+      expect_pages(cy, model.lookup_path(search.text, from, limit), limit, wanted, () => {
+        if rng.chance(0.2) {
+          model.add_springs(edit rng, agents, sites[..15], 2)
+          finish_round()
+        }
+      })
 
-      wanted.sort_by(site => (squared_distance(site.spot, from), site.id))
-      expect ids_on_every_page(cy, search.text, from, 1 + rng.below(9))
-        == wanted.map(site => site.id)
+      model.follow_round(edit sites, agents)
+      now = passing(model.ranked(sites, from), rule, search)
+      if now.map(site => site.id) != wanted.map(site => site.id) { reordered += 1 }
       total += wanted.size
     }
 
     expect 200 < total < 1000  // Of 1200, so plenty were found and plenty were left out.
+    expect reordered >= 3
+  })
+}
+
+// In a larger filter, the other parts could hide a wrong one.
+test "each comparison of each field matches the model, in a search and in a rule" {
+  set_time_limit(2m)
+  with_server(settings: ["MIN_SAMPLES=4", "ROUND_SECONDS=30"], () => {
+    var rng = random.new(7), telling = Set<Operator>()
+    (_, cy, sites) = set_up_fleet(edit rng)
+    from = model.any_spot(edit rng)
+    ranked = model.ranked(sites, from)
+    for field in Field.all {
+      for operator in field.operators() {
+        for _ in 0..if operator.is_for_text_alone { 8 } else { 2 } {
+          filter = model.any_comparison(edit rng, ranked, field, operator)
+          wanted = ranked.filter(site => filter.ids.has(site.id))
+          if 0 < wanted.size < sites.size { telling.add(operator) }
+          expect_pages(
+            scene.operator(),
+            model.lookup_path(filter.text, from, 30),
+            30,
+            wanted,
+            () => {},
+          )
+          if field.is_for_rules {
+            set_rule(filter.text)
+            expect_pages(cy, model.lookup_path("", from, 30), 30, wanted, () => {})
+          }
+        }
+      }
+    }
+
+    expect telling == Set.of(Operator.all)
   })
 }
 
