@@ -4,11 +4,12 @@
 - **Whose sample is a measurement?** A spring pulls on both of its ends, so a time that A reports to B counts as a sample for both. Otherwise a replica that only answers pings would never be placed.
 - **Is "its damping fraction" one setting, or each endpoint's own?** Both: an endpoint may be given its own, and otherwise has the server's.
 - **How can paging never skip or repeat while endpoints move?** A fixed order isn't enough, so every page of a lookup uses the positions that its first page used. Those are kept for five minutes after a round replaces them. A later page gets 410, and the client starts again.
+- **How hidden is a hidden endpoint?** A key is told nothing of one, with two exceptions that come from sharing a registry. A spring between a hidden endpoint and a visible one moves the visible one and counts in its `samples`. And ids come from one counter, so a gap shows that something was registered. Closing those would take a space for each rule, and random ids.
 - **Which labels are there?** The spec says "such as", so the operator declares them, each with a kind. A misspelled label in a visibility rule is then refused, where it could otherwise show too much.
 
 ## Rules that must always hold
 1. A lookup never gives me an endpoint that fails my search.
-2. A lookup never gives me an endpoint that my key's rule hides.
+2. A lookup never gives me an endpoint that my key's rule hides. No page, receipt or refusal tells me whether there is one.
 3. Results come nearest first, with ties by id, and paging never repeats or skips an endpoint.
 4. In one round, an endpoint with fewer samples than the minimum moves at most its damping fraction of the full step.
 5. An endpoint with no samples stays where it was placed.

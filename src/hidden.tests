@@ -1,0 +1,119 @@
+// A key has to be sent the same bytes whether or not the endpoints that its rule hides exist.
+import json
+import keys
+import random { Rng }
+import server/scenarios { Reply, TestClient }
+import server/two_worlds
+import ./model { Field, Site }
+import ./scene { add_key, at, finish_round, operator, register, report, search, with_server }
+import ./space
+
+with scenarios
+with Keys, keys.KeyChecks = scene.server_keys()
+
+fn next_of(page: Reply) -> Text? { json.parse(page.body).at("next").opt_text() }
+
+fn every_page(client: TestClient, path: Str) -> List<Reply> {
+  var pages: List<Reply> = [client.get(path)]
+  while next_of(pages[pages.size - 1]) is some(next) {
+    pages.push(client.get("{path}&after={next}"))
+  }
+
+  pages
+}
+
+// ## Any route
+
+// This finds each route by itself, so it also covers those that are added later.
+test "no route tells whether there are hidden endpoints" {
+  set_time_limit(5m)
+  two_worlds.run(
+    scene => with_server(scene),
+    worlds => {
+      finish_round()
+      (ann, bo) = (add_key("ann", "agent", rule: `region != "us"`), add_key("bo", "agent"))
+      (own, peer) = (register(ann, "own", at(2.0)), register(ann, "peer", at(4.0)))
+      hidden = [3.0, 5.0].map(x => register(bo, "at {x}", at(x) + `,"labels":{"region":"us"}`))
+      _ = report(bo, hidden[0], [(hidden[1], 50.0)])
+
+      // They're registered in both worlds, since ids come from one counter (NOTES.md).
+      _ = worlds.secretly(owner: operator(), outsiders: [ann], () => operator().delete("/keys/2"))
+
+      _ = report(ann, own, [(peer, 1.0), (hidden[0], 9.0)])
+      _ = ann.put("/endpoints/{hidden[0]}", `{"address":"a:80","labels":{}}`)
+      _ = ann.put("/endpoints/{own}", `{"address":"a:80","labels":{}}`)
+      finish_round()
+      _ = every_page(ann, model.lookup_path("", space.zero, 1))
+      _ = register(ann, "at 3")
+    },
+  )
+}
+
+// ## Drawn fleets
+
+// These try to make the database fail on a hidden row, or to be refused for one.
+const probes: [Str] = [
+  "name like region",
+  "version > predicted_ms",
+  "version < 1e999",
+  "predicted_ms < 1e400",
+  `version = "3"`,
+  "agent.name = null",
+]
+
+// Makes the same requests each time, and returns all that they were sent.
+fn replies(seed: Int, agent: TestClient, own: Int, sites: [Site], cursors: [Text]) -> List<Text> {
+  var rng = random.new(seed), all = List<Reply>()
+  for site in sites {
+    all.push(report(agent, own, [(site.id, 3.0)]))
+    all.push(report(agent, own, [(site.id, 3.0), (own, 3.0)]))
+    all.push(report(agent, site.id, [(own, 3.0)]))
+    all.push(agent.get("/endpoints/{site.id}"))
+    all.push(agent.put("/endpoints/{site.id}", `{"address":"a:80","labels":{}}`))
+    all.push(agent.delete("/endpoints/{site.id}/samples"))
+    all.push(agent.delete("/endpoints/{site.id}"))
+  }
+
+  all.push(report(agent, own, sites.map(site => (site.id, 3.0))))
+  for cursor in cursors { all.push(search(agent, "", "&limit=1&after={cursor}")) }
+  for probe in probes { all.push(search(agent, probe)) }
+  for _ in 0..10 {
+    from = model.any_spot(edit rng)
+    filter = model.any_condition(edit rng, model.ranked(sites, from), Field.all, rng.below(3))
+    all.append(every_page(agent, model.lookup_path(filter.text, from, 1 + rng.below(3))))
+  }
+
+  all.map(reply => "{reply.status()} {reply.body}")
+}
+
+test "no page, receipt or refusal changes when the hidden endpoints are deleted" {
+  set_time_limit(2m)
+  with_server(settings: ["ROUND_SECONDS=3600"], () => {
+    seed = each(0..4)
+    var rng = random.new(seed)
+    expect scenarios.becomes_true(1m, () => scene.latest_round() == 1)
+    agents = [add_key("ann", "agent"), add_key("bo", "agent")]
+    sites = model.add_sites(edit rng, agents, 12)
+    model.add_springs(edit rng, agents, sites, 8)
+    scenarios.move_clock(1h)
+    expect scenarios.becomes_true(1m, () => scene.latest_round() == 2)
+
+    rule = List
+        .filled_by(20, _ => model.any_condition(edit rng, sites, model.rule_fields(), 2))
+        .first_where(drawn => 4 <= drawn.ids.size <= 8)
+      else panic("many rules hide about half")
+    outsider = add_key("cy", "agent", rule.text)
+    own = register(outsider, "own")
+
+    // A cursor that's from a key which sees more, or is forged, may be at a hidden endpoint.
+    cursors = every_page(operator(), model.lookup_path("", space.zero, 1)).filter_map(next_of)
+
+    before = replies(seed, outsider, own, sites, cursors)
+    for site in sites.filter(site => not rule.ids.has(site.id)) {
+      expect agents[site.agent_id - 1].delete("/endpoints/{site.id}").status() == 204
+    }
+
+    expect replies(seed, outsider, own, sites, cursors) == before
+    expect before.count(reply => reply.contains(`"next"`)) >= 10
+  })
+}
