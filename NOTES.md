@@ -9,7 +9,7 @@
 
 ## Rules that must always hold
 1. A lookup never gives me an endpoint that fails my search.
-2. A lookup never gives me an endpoint that my key's rule hides. No page, receipt or refusal tells me whether there is one.
+2. A lookup never gives me an endpoint that my key's rule hides. No page, receipt, quota or refusal tells me whether there is one.
 3. Results come nearest first, with ties by id, and paging never repeats or skips an endpoint.
 4. In one round, an endpoint with fewer samples than the minimum moves at most its damping fraction of the full step.
 5. An endpoint with no samples stays where it was placed.
@@ -30,4 +30,5 @@
 - Deleting a key deletes its endpoints, and deleting an endpoint deletes the samples from it and to it. Replacing a token keeps them.
 - An endpoint's name is unique among its agent's, and can't change. Agents are trusted about their own labels and times.
 - A label can't be removed or change its kind. A value that's undeclared or of another kind gets 400. A text has up to 200 characters, and a number up to 40, with no exponent.
+- A peer that has become hidden doesn't count toward the quota of peers. When a report needs such a place, all of that endpoint's samples to hidden peers are forgotten.
 - Past a quota, a write gets 409: 500 labels, 10,000 endpoints for each key, and 1,000 peers that one endpoint reports to. A report has up to 1,000 samples, a rule up to 4,000 bytes, and a body up to 64 KiB.

@@ -2,7 +2,9 @@
 import json
 import keys
 import random { Rng }
+import sql
 import server/scenarios { Reply, TestClient }
+import server/test_db
 import server/two_worlds
 import ./model { Field, Site }
 import ./scene { add_key, at, finish_round, operator, register, report, search, with_server }
@@ -115,5 +117,41 @@ test "no page, receipt or refusal changes when the hidden endpoints are deleted"
 
     expect replies(seed, outsider, own, sites, cursors) == before
     expect before.count(reply => reply.contains(`"next"`)) >= 10
+  })
+}
+
+// ## The quota of peers
+
+// Endpoint 1 is Ann's, and reports to 2 to 1001. Those are Bo's, as are 1002 and 1003.
+const at_peer_quota: Sql = """
+  insert into api_key (name, role, rule, token_hash)
+  values ('ann', 'agent', 'region != "us"', 'a'), ('bo', 'agent', 'true', 'b');
+  insert into endpoint (agent_id, name, address, labels, x, y, z)
+  select least(n, 2), 'site ' || n, 'a:80', '\{}', n, 0, 0 from generate_series(1, 1003) n;
+  insert into spring select 1, n, 10, 1 from generate_series(2, 1001) n
+  """
+
+fn holder_of_key(name: Str, id: Int) -> TestClient {
+  scene.with_token(name, operator().post("/keys/{id}/token", "").text_at("token"))
+}
+
+fn count_springs() -> Int { test_db.rows("select 1 from spring").size }
+
+test "a peer that's now hidden frees its place in the quota, as one that's deleted does" {
+  with_server(inserts: [at_peer_quota], () => {
+    (ann, bo) = (holder_of_key("ann", 1), holder_of_key("bo", 2))
+    expect report(ann, 1, [(1002, 5.0)]).text_at("code") == "quota"
+    expect bo.put("/endpoints/2", `{"address":"a:80","labels":{"region":"us"}}`).status() == 204
+    if each(false, true) { expect bo.delete("/endpoints/2").status() == 204 }
+
+    // Its samples are kept until a report that's accepted needs their place.
+    kept = count_springs()
+    expect report(ann, 1, [(3, 5.0), (2, 5.0)]).body == `{"recorded":1,"unknown":[2]}`
+    expect report(ann, 1, [(1002, 5.0), (1003, 5.0)]).text_at("code") == "quota"
+    expect count_springs() == kept
+
+    expect report(ann, 1, [(1002, 5.0)]).body == `{"recorded":1,"unknown":[]}`
+    expect report(ann, 1, [(1003, 5.0)]).text_at("code") == "quota"
+    expect count_springs() == 1000
   })
 }

@@ -1,11 +1,12 @@
 // An agent reports the round-trip times that one of its endpoints measured to others.
 import error
 import json { Json }
+import sql
 import server/db { Tx }
 import server/http
 import server/row
 import server/verbs { Verbs }
-import ./access { Agent }
+import ./access { Agent, Endpoints, Springs }
 import ./labels
 import ./springs { Latency, Spring }
 
@@ -35,11 +36,7 @@ fn report(agent: Agent, edit tx: Tx, id: Int, new: Report) -> Receipt {
   samples = new.samples.filter(sample => found.has(sample.to))
 
   before = tx.all<Spring>("select * from {own} where to_id = any({found.keys()})")
-  peer_count = row.required(tx.one<Int>("select count(*) from {own}")) + found.size - before.size
-  if peer_count > max_peers {
-    fail error.conflict("An endpoint can only report to {max_peers} peers.", code: "quota")
-  }
-
+  make_room(edit tx, own, visible, new_peers: found.size - before.size)
   _ = tx.insert_all(
     own,
     with_samples(before, id, samples),
@@ -47,6 +44,27 @@ fn report(agent: Agent, edit tx: Tx, id: Int, new: Report) -> Receipt {
   )
 
   Receipt { recorded: samples.size, unknown: peers.filter(peer => not found.has(peer)) }
+}
+
+// Peers that have since been hidden give up their places when those are needed. If they kept them,
+// a refusal would tell whether they still exist. A refusal undoes the delete.
+fn make_room(
+  edit tx: Tx,
+  own: sql.Writable<Springs, sql.Everyone>,
+  visible: sql.Rows<Endpoints>,
+  new_peers: Int,
+) {
+  if has_room(edit tx, own, new_peers) { return }
+  tx.execute(
+    "delete from {own} where not exists (select 1 from {visible} where endpoint.id = spring.to_id)"
+  )
+  if not has_room(edit tx, own, new_peers) {
+    fail error.conflict("An endpoint can only report to {max_peers} peers.", code: "quota")
+  }
+}
+
+fn has_room(edit tx: Tx, own: sql.Writable<Springs, sql.Everyone>, new_peers: Int) -> Bool {
+  row.required(tx.one<Int>("select count(*) from {own}")) + new_peers <= max_peers
 }
 
 fn with_samples(before: [Spring], from_id: Int, samples: [Sample]) -> List<Spring> {
