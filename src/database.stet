@@ -1,5 +1,6 @@
 // The tables.
 import server/db
+import server/db_rules
 import server/idempotency_sql
 import server/jobs_sql
 
@@ -84,5 +85,22 @@ pub Migrations is db.Schema {
           primary key (round, endpoint_id))
         """,
     ),
+
+    // A saved visibility rule only keeps its meaning if the labels do.
+    db_rules.on_update("label_never_changes", "label", "false"),
+    db_rules.on_delete("label_is_never_removed", "label", "false"),
+
+    // A lookup's later pages rank by these, and would otherwise repeat or skip.
+    db_rules.on_update("coordinates_never_change", "coordinates", "false"),
+
+    // A round reads every spring, so one that's out of range would stop them all.
+    db.step(
+      "check_spring",
+      """
+        alter table spring add constraint spring_is_valid
+          check (from_id <> to_id and rtt_ms between 0 and 60000 and samples >= 1) not valid
+        """,
+    ),
+    db.step("validate_spring", "alter table spring validate constraint spring_is_valid"),
   ]
 }
