@@ -46,6 +46,8 @@ data Match is Json { endpoint: Located, predicted_ms: F64 }
 data Matches is Json { items: List<Match>, next: Text? }
 
 fn look_up(viewer: Viewer, edit tx: Tx, request: http.Request, lookup: Lookup) -> Matches {
+  spec asked_from = Vector { x: lookup.x, y: lookup.y, z: lookup.z }
+
   // What's ranked and what's shown both come from the caller's own rows. A proof can't see what
   // their SQL does, so that's tested against a model.
   claim before layouts.locate(rows, _) {
@@ -56,7 +58,7 @@ fn look_up(viewer: Viewer, edit tx: Tx, request: http.Request, lookup: Lookup) -
 
   claim before candidates(rows, _, position) {
     any layouts.locate(_, _) returned located { identical(located, rows) }
-      and position == Vector { x: lookup.x, y: lookup.y, z: lookup.z }
+      and position == asked_from
   }
 
   claim before matches(_, rows, _) {
@@ -66,14 +68,18 @@ fn look_up(viewer: Viewer, edit tx: Tx, request: http.Request, lookup: Lookup) -
   // A later page has the positions of its cursor's round, and passes that round on.
   claim before layouts.locate(_, round) {
     if lookup.after is some(after) {
-      any cursors.decode(text, _, search) returned cursor {
-        text == after and search == lookup.search and cursor.round == round
+      any cursors.decode(text, position, search) returned cursor {
+        text == after
+          and position == asked_from
+          and search == lookup.search
+          and cursor.round == round
       }
     }
   }
 
   claim before Cursor.encode(next) {
     any layouts.locate(_, round) returned _ { next.round == round }
+      and next.from == asked_from
       and next.search_digest == cursors.digest(lookup.search)
   }
 
