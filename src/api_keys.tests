@@ -1,6 +1,7 @@
 import keys
+import sql
 import server/scenarios { anonymous }
-import ./scene { add_key, operator, with_server, with_token }
+import ./scene { add_key, operator, register, report, with_server, with_token }
 
 with scenarios
 with Keys, keys.KeyChecks = scene.server_keys()
@@ -41,5 +42,23 @@ test "a token stops working once it's replaced, or its key is deleted" {
 
     expect operator().delete("/keys/1").status() == 204
     expect second.get("/keys").status() == 401 and operator().delete("/keys/1").status() == 404
+  })
+}
+
+// This stands for millions of springs. Deleting those takes so long that a report always changes
+// one first, and the database then refuses the delete in this way.
+const springs_are_busy: Sql = """
+  create function conflict() returns trigger language plpgsql
+  as $$ begin raise serialization_failure; end $$;
+  create trigger busy before delete on spring for each row execute function conflict()
+  """
+
+test "a key is deleted even while its springs are too busy to delete" {
+  with_server(inserts: [springs_are_busy], () => {
+    ann = add_key("ann", "agent")
+    (a, b) = (register(ann, "a"), register(ann, "b"))
+    _ = report(ann, a, [(b, 5.0)])
+    expect operator().delete("/keys/1").status() == 204
+    expect report(ann, a, [(b, 5.0)]).status() == 401
   })
 }
