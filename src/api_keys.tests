@@ -1,7 +1,7 @@
 import keys
 import sql
 import server/scenarios { anonymous }
-import ./scene { add_key, operator, register, report, with_server, with_token }
+import ./scene { add_key, names, operator, register, report, search, with_server, with_token }
 
 with scenarios
 with Keys, keys.KeyChecks = scene.server_keys()
@@ -60,5 +60,53 @@ test "a key is deleted even while its springs are too busy to delete" {
     _ = report(ann, a, [(b, 5.0)])
     expect operator().delete("/keys/1").status() == 204
     expect report(ann, a, [(b, 5.0)]).status() == 401
+  })
+}
+
+// No row can be changed or deleted in any of the service's tables but api_key, including those
+// that are added later.
+const all_but_keys_are_busy: Sql = """
+  create function conflict() returns trigger language plpgsql
+  as $$ begin raise serialization_failure; end $$;
+  do $$ declare other text; begin
+    for other in
+      select tablename from pg_tables
+      where schemaname = 'public' and tablename <> 'api_key' and not starts_with(tablename, 'st_')
+    loop
+      execute format(
+        'create trigger busy before update or delete on %I for each row execute function conflict()',
+        other);
+    end loop;
+  end $$
+  """
+
+// An agent chooses how many rows it has and how busy they are, so the operator can't wait on those.
+test "each way to cut a key off works at once, without changing any row that the key has made" {
+  with_server(inserts: [all_but_keys_are_busy], () => {
+    (ann, bo) = (add_key("ann", "agent"), add_key("bo", "agent"))
+    (a, b) = (register(ann, "a"), register(bo, "b"))
+    expect report(ann, a, [(b, 5.0)]).status() == 200 and report(bo, b, [(a, 5.0)]).status() == 200
+
+    match each("rule", "token", "delete") {
+      "rule" => {
+        expect operator().put("/keys/1/rule", `{"rule":"false"}`).status() == 204
+        expect names(search(ann, "")) == ""
+      }
+      "token" => {
+        expect operator().post("/keys/1/token", "").status() == 201
+        expect search(ann, "").status() == 401
+      }
+      else => {
+        expect operator().delete("/keys/1").status() == 204
+        expect search(ann, "").status() == 401 and ann.get("/labels").status() == 401
+        expect names(search(bo, "")) == "b" and names(search(operator(), "")) == "b"
+        expect report(bo, b, [(a, 5.0)]).body == `{"recorded":0,"unknown":[1]}`
+
+        // Nothing brings it back.
+        expect operator().get("/keys").int_at("items.size") == 1
+        expect operator().post("/keys/1/token", "").status() == 404
+        expect operator().put("/keys/1/rule", `{"rule":"true"}`).status() == 404
+      }
+    }
   })
 }
