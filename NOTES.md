@@ -15,6 +15,7 @@
 5. An endpoint with no samples stays where it was placed.
 6. Only my agent changes my endpoints or reports from them, and only the operator changes keys, rules and labels.
 7. A round is applied whole and once, however many replicas run or crash.
+8. The operator can cut a key off at once, however much it has stored and however busy it is.
 
 ## Other rules
 - An endpoint's full step is a quarter of the mean force of its springs. A spring's force is the measured latency less the predicted one.
@@ -28,7 +29,7 @@
 - A lookup with a parameter that it doesn't have, or with one twice, gets 400.
 - A key's rule applies to its own endpoints too, in lookups and as peers. Under /endpoints, an agent always reaches its own. The operator's lookups see everything.
 - A report lists any peer that's missing or hidden as `unknown`, and records the rest. One that names the endpoint itself is refused whole.
-- Deleting a key deletes its endpoints, and deleting an endpoint deletes the samples from it and to it. Replacing a token keeps them.
+- Deleting a key deletes its endpoints, and deleting an endpoint deletes the samples from it and to it. Replacing a token keeps them. A deleted key and its endpoints are gone from every reply and later round at once, though their rows may stay in the database for some minutes.
 - An endpoint's name is unique among its agent's, and can't change. Agents are trusted about their own labels and times.
 - A label can't be removed or change its kind. A value that's undeclared or of another kind gets 400. A text has up to 200 characters, and a number up to 40, with no exponent.
 - A peer that has become hidden doesn't count toward the quota of peers. When a report needs such a place, all of that endpoint's samples to hidden peers are forgotten.

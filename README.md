@@ -67,10 +67,11 @@ These cover a round that finishes. That it does finish, that it reads the right 
 - That saved rounds match a plain model on drawn fleets, with mixed damping and counts on both sides of the minimum, and that endpoints settle. Each round is applied whole and once under simulated crashes and lost connections.
 - That a key is sent the same bytes whether or not the endpoints that its rule hides exist, apart from the two exceptions in NOTES.md. That's tried on every route, on drawn fleets and rules, and at the quota of peers. How long a reply takes isn't compared.
 - That only an endpoint's agent changes it, and only the operator changes keys and labels.
+- That a new rule, a new token or a delete cuts a key off while none of its rows can be changed, and that a deleted key's rows are all removed later.
 
 **Checked at run time:** the ranges of positions, latencies, fractions and steps, and that a spring has a direction. The database refuses to change or remove a label, to update a saved position, or to store a spring that's out of range or has both ends on one endpoint.
 
 test/replicas.py runs two real copies on one database, and slow/full_size.sh does so with 10,000 endpoints and 320,000 springs. At that size a lookup took about 40 ms on four cores, and a round under a second. A lookup reads every endpoint that its key may see, so its time grows with them.
 
 ## The code
-In src/, space, springs and relaxation are the arithmetic, rounds runs it, and layouts has its saved results. access says who may reach which rows, and database has the tables. api_keys, labels, endpoints, samples and lookup have the routes. The plain models are in model.tests and round_model.tests.
+In src/, space, springs and relaxation are the arithmetic, rounds runs it, and layouts has its saved results. access says who may reach which rows, and database has the tables. api_keys, labels, endpoints, samples and lookup have the routes, and purge clears up after deleted keys. The plain models are in model.tests and round_model.tests.

@@ -8,4 +8,5 @@ limits src/main.stet
   // One file says which rows a statement can reach. Plain SQL can reach any (stet doc POSTGRES).
   only src/access may use server/tables
   only src/rounds may use src/access.for_rounds
+  only src/purge may use src/access.for_purge
   nobody may use db.unchecked

@@ -10,6 +10,7 @@ import server/auth
 import server/db { Tx }
 import server/db_query
 import server/http { SignedIn, Staff }
+import server/jobs_sql
 import server/tables
 import server/verbs
 import ./fields
@@ -73,7 +74,7 @@ data StoredKey is Row { id: Int, rule: Text }
 // It's read again in the request's transaction, since it may have been deleted since sign-in.
 fn stored_key(edit tx: Tx, caller: SignedIn<Text>) -> StoredKey {
   id = caller.id.to_int() else panic("only the operator has no stored key")
-  tx.find<StoredKey>(ApiKeys.rows(), id) else fail error.new(401, code: "key_deleted")
+  tx.find<StoredKey>(live_keys(), id) else fail error.new(401, code: "key_deleted")
 }
 
 // ## Tables
@@ -85,7 +86,14 @@ ApiKeys is tables.Shared {
   fixed = ["role"]
 }
 
-pub fn api_keys(_: Operator) -> sql.Writable<ApiKeys, sql.Everyone> { ApiKeys.rows() }
+// A deleted key's rows stay until purge.stet has removed them, and nothing else reaches them.
+fn live_keys() -> sql.Writable<ApiKeys, sql.Everyone> { ApiKeys.rows().where("purge_at is null") }
+
+fn deleted_keys() -> sql.Writable<ApiKeys, sql.Everyone> {
+  ApiKeys.rows().where("purge_at is not null")
+}
+
+pub fn api_keys(_: Operator) -> sql.Writable<ApiKeys, sql.Everyone> { live_keys() }
 
 pub type Labels {}
 Labels is tables.Shared { name = "label" }
@@ -100,6 +108,10 @@ pub type Endpoints {}
 Endpoints is tables.Shared {
   name = "endpoint"
   fixed = ["agent_id", "x", "y", "z"]
+}
+
+fn live_endpoints() -> sql.Rows<Endpoints> {
+  Endpoints.rows().read_only().where("agent_id not in (select api_key.id from {deleted_keys()})")
 }
 
 pub fn Agent.endpoints(self) -> sql.Writable<Endpoints, sql.Everyone> {
@@ -139,10 +151,25 @@ pub data RoundTables {
 // Everyone's rows, with no caller. package.stet lets only rounds.stet call this.
 pub fn for_rounds() -> RoundTables {
   RoundTables {
-    endpoints: Endpoints.rows().read_only(),
+    endpoints: live_endpoints(),
     springs: Springs.rows().read_only(),
     layouts: Layouts.rows(),
     coordinates: Coordinates.rows(),
+  }
+}
+
+pub data PurgeTables {
+  times: jobs_sql.Times<ApiKeys, tables.Nobody>,
+  keys: sql.Writable<ApiKeys, sql.Everyone>,
+  endpoints: sql.Writable<Endpoints, sql.Everyone>,
+}
+
+// What's left of deleted keys. package.stet lets only purge.stet call this.
+pub fn for_purge() -> PurgeTables {
+  PurgeTables {
+    times: jobs_sql.times(ApiKeys.whole(), "purge_at", key: "id"),
+    keys: deleted_keys(),
+    endpoints: Endpoints.rows().where("agent_id in (select api_key.id from {deleted_keys()})"),
   }
 }
 
@@ -153,9 +180,7 @@ data Allowed is Row { id: Int }
 // Returns the endpoints that pass the viewer's rule.
 pub fn Viewer.endpoints(self, known: [Label]) -> sql.Rows<Endpoints> {
   allowed = db_query.build("endpoints", filters.everything(), [], _ => under_rule(@rule, known))
-  Endpoints.rows()
-    .read_only()
-    .where("id in (select allowed.id from {allowed.rows<Allowed>()} allowed)")
+  live_endpoints().where("id in (select allowed.id from {allowed.rows<Allowed>()} allowed)")
 }
 
 // Fails with a 400 that says what's wrong, if `rule` can't be applied.

@@ -58,7 +58,9 @@ fn replace_token(operator: Operator, edit tx: Tx, id: Int) -> http.Response {
   http.json_with_token(201, "token", token)
 }
 
-// An agent's endpoints go with its key.
+// An agent's endpoints go with its key. That takes effect here, and purge.stet removes their rows.
 fn delete_key(operator: Operator, edit tx: Tx, id: Int) {
-  tx.must_change("delete from {access.api_keys(operator)} where id = {id}")
+  tx.must_change(
+    "update {access.api_keys(operator)} set token_hash = null, purge_at = now() where id = {id}"
+  )
 }

@@ -102,5 +102,17 @@ pub Migrations is db.Schema {
         """,
     ),
     db.step("validate_spring", "alter table spring validate constraint spring_is_valid"),
+
+    // A key that has a `purge_at` is deleted. An older build would show its endpoints again.
+    db.step(
+      "add_api_key_purge_at",
+      """
+        alter table api_key
+          add column purge_at timestamptz,
+          alter column token_hash drop not null,
+          add constraint deleted_key_has_no_token check ((purge_at is null) = (token_hash is not null));
+        create index api_key_by_purge_at on api_key (purge_at, id) where purge_at is not null
+        """,
+    ).block_rollback(),
   ]
 }

@@ -11,6 +11,7 @@ import server/http
 import ./access { Role }
 import ./api_keys
 import ./database
+import ./purge
 import ./rounds
 import ./samples
 import ./lookup
@@ -24,6 +25,7 @@ fn add_routes(edit router: http.Router<Text>) {
   lookup.add_routes(edit router)
   samples.add_routes(edit router)
   router.background(rounds.run)
+  router.background(purge.run)
   router.health("/healthz", () => true)
 }
 
