@@ -5,52 +5,15 @@ Usage: replicas.py [ENDPOINTS [PEERS]], which are 1,200 and 8 by default. It pri
 part took.
 """
 import contextlib
-import http.client
-import json
 import math
-import os
 import random
-import subprocess
 import sys
-import threading
 import time
-import urllib.parse
-from concurrent.futures import ThreadPoolExecutor
+
+from service import OPERATOR, add_key, call, in_parallel, look_up, running, wait_for
 
 ENDPOINTS = int(sys.argv[1]) if len(sys.argv) > 1 else 1200
 PEERS = int(sys.argv[2]) if len(sys.argv) > 2 else 8
-PORTS = [int(os.environ["PORT"]), int(os.environ["PORT"]) + 1]
-OPERATOR = "the operator's token for this script"
-local = threading.local()
-
-
-def call(token, method, path, body=None, status=200):
-    """Sends a request to either replica, and returns its JSON."""
-    port = random.choice(PORTS)
-    connections = local.__dict__.setdefault("connections", {})
-    connection = connections.setdefault(port, http.client.HTTPConnection("127.0.0.1", port, timeout=60))
-    headers = {"authorization": f"Bearer {token}", "content-type": "application/json"}
-    connection.request(method, path, None if body is None else json.dumps(body), headers)
-    reply = connection.getresponse()
-    text = reply.read()
-    assert reply.status == status, (method, path[:80], reply.status, text[:300])
-    return json.loads(text) if text else None
-
-
-def wait_for(what, is_done):
-    deadline = time.monotonic() + 120
-    while not is_done():
-        assert time.monotonic() < deadline, f"gave up waiting for {what}"
-        time.sleep(0.1)
-
-
-def is_up(port):
-    with contextlib.closing(http.client.HTTPConnection("127.0.0.1", port)) as connection:
-        try:
-            connection.request("GET", "/healthz")
-            return connection.getresponse().status == 200
-        except OSError:
-            return False
 
 
 @contextlib.contextmanager
@@ -58,19 +21,6 @@ def timed(what):
     began = time.monotonic()
     yield
     print(f"{what}: {time.monotonic() - began:.2f} s", flush=True)
-
-
-def in_parallel(work, items):
-    with ThreadPoolExecutor(8) as pool:
-        return list(pool.map(work, items))
-
-
-def add_key(role, rule):
-    return call(OPERATOR, "POST", "/keys", {"name": role, "role": role, "rule": rule}, 201)["token"]
-
-
-def look_up(token, **query):
-    return call(token, "GET", "/lookup?" + urllib.parse.urlencode({"x": 0, "y": 0, "z": 0, **query}))
 
 
 def register(agent, n, status=201):
@@ -126,20 +76,5 @@ def run():
     assert look_up(client)["items"] == []
 
 
-def main():
-    settings = {**os.environ, "ADMIN_TOKEN": OPERATOR, "ROUND_SECONDS": "1"}
-    with open("servers.log", "w") as log:
-        servers = [subprocess.Popen([os.environ["PROGRAM"]], env={**settings, "PORT": str(port)}, stderr=log) for port in PORTS]
-    try:
-        wait_for("the servers", lambda: all(is_up(port) for port in PORTS))
-        run()
-    finally:
-        for server in servers:
-            server.terminate()
-        codes = [server.wait(60) for server in servers]
-        with open("servers.log") as log:
-            print(*[line for line in log if " audit: " not in line][-20:], sep="", end="")
-    assert codes == [0, 0], codes
-
-
-main()
+with running(replicas=2):
+    run()

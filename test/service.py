@@ -1,0 +1,76 @@
+"""What the scripts here share: they start copies of the built server, and call them."""
+import contextlib
+import http.client
+import json
+import os
+import random
+import subprocess
+import threading
+import time
+import urllib.parse
+from concurrent.futures import ThreadPoolExecutor
+
+OPERATOR = "the operator's token for this script"
+ports = []
+local = threading.local()
+
+
+def call(token, method, path, body=None, status=200):
+    """Sends a request to any replica, and returns its JSON."""
+    port = random.choice(ports)
+    connections = local.__dict__.setdefault("connections", {})
+    connection = connections.setdefault(port, http.client.HTTPConnection("127.0.0.1", port, timeout=60))
+    headers = {"authorization": f"Bearer {token}", "content-type": "application/json"}
+    connection.request(method, path, None if body is None else json.dumps(body), headers)
+    reply = connection.getresponse()
+    text = reply.read()
+    assert reply.status == status, (method, path[:80], reply.status, text[:300])
+    return json.loads(text) if text else None
+
+
+def wait_for(what, is_done):
+    deadline = time.monotonic() + 120
+    while not is_done():
+        assert time.monotonic() < deadline, f"gave up waiting for {what}"
+        time.sleep(0.1)
+
+
+def is_up(port):
+    with contextlib.closing(http.client.HTTPConnection("127.0.0.1", port)) as connection:
+        try:
+            connection.request("GET", "/healthz")
+            return connection.getresponse().status == 200
+        except OSError:
+            return False
+
+
+def in_parallel(work, items):
+    with ThreadPoolExecutor(8) as pool:
+        return list(pool.map(work, items))
+
+
+def add_key(role, rule):
+    return call(OPERATOR, "POST", "/keys", {"name": role, "role": role, "rule": rule}, 201)["token"]
+
+
+def look_up(token, **query):
+    return call(token, "GET", "/lookup?" + urllib.parse.urlencode({"x": 0, "y": 0, "z": 0, **query}))
+
+
+@contextlib.contextmanager
+def running(replicas):
+    """Runs that many copies on one database, and checks that they stop cleanly."""
+    ports[:] = [int(os.environ["PORT"]) + n for n in range(replicas)]
+    settings = {**os.environ, "ADMIN_TOKEN": OPERATOR, "ROUND_SECONDS": "1"}
+    with open("servers.log", "w") as log:
+        servers = [subprocess.Popen([os.environ["PROGRAM"]], env={**settings, "PORT": str(port)}, stderr=log) for port in ports]
+    try:
+        wait_for("the servers", lambda: all(is_up(port) for port in ports))
+        yield
+    finally:
+        for server in servers:
+            server.terminate()
+        codes = [server.wait(60) for server in servers]
+        with open("servers.log") as log:
+            print(*[line for line in log if " audit: " not in line][-20:], sep="", end="")
+    assert codes == [0] * replicas, codes
