@@ -2,38 +2,63 @@
 """Checks that how long a search takes doesn't tell a key what its hidden endpoints hold.
 
 Each search begins with a guess, and the rest is very slow on any endpoint that the guess fits.
+Postgres chooses what to test first by the shapes of the rule and the search, so both vary.
 """
 import time
 
 from service import OPERATOR, add_key, call, in_parallel, look_up, running
 
-SECRET = "secret-" + "a" * 190
+PADDING = "a" * 190
+
+# Each of these hides every endpoint.
+RULES = [
+    'region != "us"',
+    'region = "eu"',
+    'not region in ("us", "ca")',
+    "agent_id != 1",
+    "id > 1000",
+    'version < 3 or name starts_with "public"',
+    'not (role contains "vault" and canary)',
+]
+
+# A right guess and a wrong one, for each kind of field.
+GUESSES = [
+    ('address starts_with "secret"', 'address starts_with "public"'),
+    ('name < "t"', 'name < "s"'),
+    ('role = "vault"', 'role = "cache"'),
+    ("version >= 3", "version >= 4"),
+    ("canary", "not canary"),
+    ("agent_id = 1", "agent_id = 2"),
+    ("predicted_ms < 9", "predicted_ms > 9"),
+]
+
+SLOW = " or ".join(f'address like "%{PADDING[:90]}{n}"' for n in range(40))
 
 
 def register_hidden(agent, n):
-    body = {"name": f"site-{n}", "address": SECRET, "labels": {"region": "us"}}
-    call(agent, "POST", "/endpoints", body, 201)
+    labels = {"region": "us", "role": "vault", "version": 3, "canary": True}
+    call(agent, "POST", "/endpoints", {"name": f"site-{n}", "address": f"secret-{PADDING}", "labels": labels}, 201)
 
 
 def seconds_to_guess(token, guess):
-    slow = " or ".join(f'address like "%{"a" * 90}{n}"' for n in range(40))
-
     def once():
         began = time.monotonic()
-        assert look_up(token, search=f'address starts_with "{guess}" and ({slow})')["items"] == []
+        assert look_up(token, search=f"{guess} and ({SLOW})")["items"] == []
         return time.monotonic() - began
 
     return min(once() for _ in range(3))
 
 
-def can_tell(token):
-    right, wrong = seconds_to_guess(token, "secret"), seconds_to_guess(token, "public")
-    print(f"{right:.3f} s for a right guess, and {wrong:.3f} s for a wrong one")
-    return right > 4 * wrong + 0.03
+def can_tell(token, right, wrong):
+    return seconds_to_guess(token, right) > 4 * seconds_to_guess(token, wrong) + 0.03
 
 
 with running(replicas=1):
+    call(OPERATOR, "PUT", "/labels/canary", {"kind": "bool"}, 204)
     agent = add_key("agent", "true")
     in_parallel(lambda n: register_hidden(agent, n), range(600))
-    assert can_tell(OPERATOR), "the search is too quick to show anything"
-    assert not can_tell(add_key("client", 'region != "us"'))
+    assert can_tell(OPERATOR, *GUESSES[0]), "the search is too quick to show anything"
+
+    clients = {rule: add_key("client", rule) for rule in RULES}
+    leaks = [(rule, right) for rule in RULES for right, wrong in GUESSES if can_tell(clients[rule], right, wrong)]
+    assert not leaks, f"{len(leaks)} of {len(RULES) * len(GUESSES)} leak: {leaks}"
