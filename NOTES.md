@@ -4,7 +4,7 @@
 - **Whose sample is a measurement?** A spring pulls on both of its ends, so a time that A reports to B counts as a sample for both. Otherwise a replica that only answers pings would never be placed.
 - **Is "its damping fraction" one setting, or each endpoint's own?** Both: an endpoint may be given its own, and otherwise has the server's.
 - **How can paging never skip or repeat while endpoints move?** A fixed order isn't enough, so every page of a lookup uses the positions that its first page used. Those are kept for five minutes after a round replaces them. A later page gets 410, and the client starts again.
-- **How hidden is a hidden endpoint?** A key is told nothing of one, with two exceptions that come from sharing a registry. A spring between a hidden endpoint and a visible one moves the visible one and counts in its `samples`. And ids come from one counter, so a gap shows that something was registered. Closing those would take a space for each rule, and random ids.
+- **How hidden is a hidden endpoint?** A key is told nothing of one, with two exceptions that come from sharing a registry. A spring between a hidden endpoint and a visible one moves the visible one and counts in its `samples`. And ids come from one counter, so a gap shows that something was registered. Closing those would take a space for each rule, and random ids. A search is never run on a hidden endpoint, but the rule is, so a lookup's time still grows with their number.
 - **Which labels are there?** The spec says "such as", so the operator declares them, each with a kind. A misspelled label in a visibility rule is then refused, where it could otherwise show too much.
 
 ## Rules that must always hold

@@ -65,7 +65,7 @@ These cover a round that finishes. That it does finish, that it reads the right 
 - That a lookup keeps to the search and the key's rule, in the right order, since a proof can't see what SQL does. A plain model checks every page of random lookups while rounds move the endpoints, and each operator on each kind of field. Misspelled parameters have plain tests.
 - That paging neither repeats nor skips, with ties, rounds and restarts between pages.
 - That saved rounds match a plain model on drawn fleets, with mixed damping and counts on both sides of the minimum, and that endpoints settle. Each round is applied whole and once under simulated crashes and lost connections.
-- That a key is sent the same bytes whether or not the endpoints that its rule hides exist, apart from the two exceptions in NOTES.md. That's tried on every route, on drawn fleets and rules, and at the quota of peers. How long a reply takes isn't compared.
+- That a key is sent the same bytes whether or not the endpoints that its rule hides exist, apart from the two exceptions in NOTES.md. That's tried on every route, on drawn fleets and rules, and at the quota of peers. A script also checks that a slow search takes no longer for matching hidden endpoints.
 - That only an endpoint's agent changes it, and only the operator changes keys and labels.
 - That a new rule, a new token or a delete cuts a key off while none of its rows can be changed, and that a deleted key's rows are all removed later.
 

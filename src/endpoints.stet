@@ -24,18 +24,15 @@ pub fn add_routes(edit router: http.Router<Text>) {
 
 const max_per_agent = 10_000
 
-fn own_endpoints(agent: Agent, edit tx: Tx) -> sql.Rows<Located> {
-  layouts.locate(agent.endpoints().read_only(), layouts.latest_round(edit tx))
-}
-
 fn list_endpoints(agent: Agent, edit tx: Tx, paging: owned.Wanted<100>) -> Page<Located> {
-  own = own_endpoints(agent, edit tx)
+  own = layouts.locate(agent.endpoints().read_only(), layouts.latest_round(edit tx))
   tx.page<Located>(own, "id", paging.page())
 }
 
 fn show_endpoint(agent: Agent, edit tx: Tx, id: Int) -> Located {
-  own = own_endpoints(agent, edit tx)
-  error.found(tx.find<Located>(own, id))
+  wanted = agent.endpoints().read_only().where("id = {id}")
+  located = layouts.locate(wanted, layouts.latest_round(edit tx))
+  error.found(tx.one<Located>("select * from {located}"))
 }
 
 type Name = Text where 1 <= it.char_count() <= 200

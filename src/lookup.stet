@@ -8,7 +8,7 @@ import server/db { Page, Tx }
 import server/db_query
 import server/http
 import server/verbs { Verbs }
-import ./access { Viewer }
+import ./access { Endpoints, Viewer }
 import ./cursors { Cursor }
 import ./fields
 import ./labels { Label }
@@ -52,7 +52,10 @@ fn look_up(viewer: Viewer, edit tx: Tx, request: http.Request, lookup: Lookup) -
   // their SQL does, so that's tested against a model.
   claim before layouts.locate(rows, _) {
     any Viewer.endpoints(whose, _) returned allowed {
-      identical(whose, viewer) and identical(allowed, rows)
+      identical(whose, viewer)
+        and (identical(allowed, rows) or any only_ranked(all, _) returned some_rows {
+          identical(all, allowed) and identical(some_rows, rows)
+        })
     }
   }
 
@@ -78,7 +81,8 @@ fn look_up(viewer: Viewer, edit tx: Tx, request: http.Request, lookup: Lookup) -
   }
 
   claim before Cursor.encode(next) {
-    any layouts.locate(_, round) returned _ { next.round == round }
+    every layouts.locate(_, round) returned _ { next.round == round }
+      and layouts.locate returned _
       and next.from == asked_from
       and next.search_digest == cursors.digest(lookup.search)
   }
@@ -95,14 +99,15 @@ fn look_up(viewer: Viewer, edit tx: Tx, request: http.Request, lookup: Lookup) -
 
   // Only positions are as of that round. The rule and the labels are always those of now.
   known = labels.declared(edit tx)
-  visible = layouts.locate(viewer.endpoints(known), round)
-  ranked = candidates(visible, known, from)
+  allowed = viewer.endpoints(known)
+  ranked = candidates(layouts.locate(allowed, round), known, from)
   query = db_query.build("candidates", search, nearest_first, _ => ranked)
   page = query.page_in<Rank>(edit tx, db.PageRequest { after, limit: lookup.limit })
 
+  shown = layouts.locate(only_ranked(allowed, page.items), round)
   search_digest = cursors.digest(lookup.search)
   Matches {
-    items: matches(edit tx, visible, page.items),
+    items: matches(edit tx, shown, page.items),
     next: page.next.map(last => Cursor { round, from, search_digest, after: last }.encode()),
   }
 }
@@ -156,7 +161,11 @@ fn candidates(visible: sql.Rows<Located>, known: [Label], from: Position) -> db_
 
 data Rank is Row { id: Int, predicted_ms: F64 }
 
-fn matches(edit tx: Tx, visible: sql.Rows<Located>, ranks: [Rank]) -> List<Match> {
+fn only_ranked(allowed: sql.Rows<Endpoints>, ranks: [Rank]) -> sql.Rows<Endpoints> {
+  allowed.where("id = any({ranks.map(rank => rank.id)})")
+}
+
+fn matches(edit tx: Tx, shown: sql.Rows<Located>, ranks: [Rank]) -> List<Match> {
   // The reply keeps the database's order, and drops nothing.
   claim if succeeds {
     result.size == ranks.size and every i, rank in ranks {
@@ -164,7 +173,7 @@ fn matches(edit tx: Tx, visible: sql.Rows<Located>, ranks: [Rank]) -> List<Match
     }
   }
 
-  found = tx.all<Located>("select * from {visible} where id = any({ranks.map(rank => rank.id)})")
+  found = tx.all<Located>("select * from {shown}")
   ranks.map(rank => Match {
     endpoint: found.first_where(endpoint => endpoint.id == rank.id)
       else panic("both reads see one snapshot"),

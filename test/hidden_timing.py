@@ -16,7 +16,7 @@ RULES = [
     'region = "eu"',
     'not region in ("us", "ca")',
     "agent_id != 1",
-    "id > 1000",
+    "id > 1000000",
     'version < 3 or name starts_with "public"',
     'not (role contains "vault" and canary)',
 ]
@@ -60,5 +60,6 @@ with running(replicas=1):
     assert can_tell(OPERATOR, *GUESSES[0]), "the search is too quick to show anything"
 
     clients = {rule: add_key("client", rule) for rule in RULES}
+    assert not [rule for rule in RULES if look_up(clients[rule])["items"]], "a rule shows some endpoints"
     leaks = [(rule, right) for rule in RULES for right, wrong in GUESSES if can_tell(clients[rule], right, wrong)]
     assert not leaks, f"{len(leaks)} of {len(RULES) * len(GUESSES)} leak: {leaks}"
