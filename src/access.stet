@@ -57,15 +57,13 @@ pub Agent is verbs.Caller<Text> {
   }
 }
 
-// Anyone who may look endpoints up. Their rule is read in the same transaction as the endpoints.
+// Anyone who may look endpoints up.
 pub check Viewer { rule: Text }
 
-pub Viewer is verbs.Caller<Text> {
-  checks = ["key"]
-  fn admit(take by: SignedIn<Text>, _given: (), edit tx: Tx) -> Viewer {
-    Viewer {
-      rule: if by.role == Int(Role.operator) { "true" } else { stored_key(edit tx, by).rule },
-    }
+// Call it in the transaction that reads the endpoints, so that the rule is as new as they are.
+pub fn viewer(caller: SignedIn<Text>, edit tx: Tx) -> Viewer {
+  Viewer {
+    rule: if caller.role == Int(Role.operator) { "true" } else { stored_key(edit tx, caller).rule },
   }
 }
 

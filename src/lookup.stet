@@ -6,7 +6,8 @@ import sql { Row }
 import url
 import server/db { Page, Tx }
 import server/db_query
-import server/http
+import server/http { SignedIn }
+import server/slots
 import server/verbs { Verbs }
 import ./access { Endpoints, Viewer }
 import ./cursors { Cursor }
@@ -15,7 +16,7 @@ import ./labels { Label }
 import ./layouts { Located }
 import ./space { Position, Vector }
 
-pub fn add_routes(edit router: http.Router<Text>) { router.query("GET /lookup", look_up) }
+pub fn add_routes(edit router: http.Router<Text>) { router.read("GET /lookup", look_up_in_turn) }
 
 type Coordinate = F64 where it.abs() <= space.reach, "must be within 100000 of 0"
 type PageSize = Int where 1 <= it <= 100
@@ -45,14 +46,25 @@ fn check_parameters(request: http.Request) {
 data Match is Json { endpoint: Located, predicted_ms: F64 }
 data Matches is Json { items: List<Match>, next: Text? }
 
-fn look_up(viewer: Viewer, edit tx: Tx, request: http.Request, lookup: Lookup) -> Matches {
+// A large search can hold one of a server's 16 database connections for many seconds.
+const at_once_per_key = 6
+
+// A lookup waits for its turn before it takes a connection, so that one key can't hold them all.
+fn look_up_in_turn(caller: SignedIn<Text>, request: http.Request, lookup: Lookup) -> Matches {
+  check_parameters(request)
+  slots.run_when_free("lookups by {caller.id}", () => at_once_per_key, 20s, () => {
+    db.snapshot(tx => look_up(caller, edit tx, lookup))
+  }) else fail error.new(429, "This key has too many lookups under way.", code: "busy")
+}
+
+fn look_up(caller: SignedIn<Text>, edit tx: Tx, lookup: Lookup) -> Matches {
   spec asked_from = Vector { x: lookup.x, y: lookup.y, z: lookup.z }
 
   // What's ranked and what's shown both come from the caller's own rows. A proof can't see what
   // their SQL does, so that's tested against a model.
   claim before layouts.locate(rows, _) {
     any Viewer.endpoints(whose, _) returned allowed {
-      identical(whose, viewer)
+      any access.viewer(who, _) returned own { identical(who, caller) and identical(own, whose) }
         and (identical(allowed, rows) or any only_ranked(all, _) returned some_rows {
           identical(all, allowed) and identical(some_rows, rows)
         })
@@ -87,7 +99,7 @@ fn look_up(viewer: Viewer, edit tx: Tx, request: http.Request, lookup: Lookup) -
       and next.search_digest == cursors.digest(lookup.search)
   }
 
-  check_parameters(request)
+  viewer = access.viewer(caller, edit tx)
   from = Vector { x: lookup.x, y: lookup.y, z: lookup.z }
   search = if lookup.search.is_blank() {
     filters.everything()
