@@ -90,3 +90,12 @@ test "positions outlast a restart, and rounds go on after it" {
     expect x_of(ann, a) == "30.00"
   })
 }
+
+test "a restart with a shorter pause doesn't wait out the old one" {
+  with_server(settings: ["ROUND_SECONDS=86400"], () => {
+    expect scenarios.becomes_true(1m, () => scene.latest_round() == 1)
+    kill()
+    start(["ROUND_SECONDS=5"])
+    expect scenarios.becomes_true(1m, () => scene.latest_round() > 1)
+  })
+}
