@@ -1,5 +1,7 @@
 import keys
+import server/db
 import server/scenarios { TestClient, kill, start }
+import server/test_db
 import ./scene { add_key, at, finish_round, names, register, report, search, with_server }
 
 with scenarios
@@ -97,5 +99,22 @@ test "a restart with a shorter pause doesn't wait out the old one" {
     kill()
     start(["ROUND_SECONDS=5"])
     expect scenarios.becomes_true(1m, () => scene.latest_round() > 1)
+  })
+}
+
+// During a deploy, a copy with other settings may save a round after this one has started.
+test "rounds keep to the server's own pause, whatever time was saved for the next" {
+  (pause, saved) = (each(5s, 20s), each(-1h, 0s, 5s, 21s, 24h, 9000h))
+  with_server(settings: ["ROUND_SECONDS={pause.seconds()}"], () => {
+    finish_round()
+    with db.Pool = db.new_pool(), db.Db = test_db.of_scene() {
+      _ = db.must_change("update layout set relax_at = now() + {saved} where replaced_at is null")
+    }
+
+    first = scene.latest_round()
+    expect scenarios.becomes_true(pause + 2s, () => scene.latest_round() == first + 1)
+    scenarios.wait(pause - 2s)
+    expect scene.latest_round() == first + 1
+    expect scenarios.becomes_true(4s, () => scene.latest_round() == first + 2)
   })
 }
