@@ -22,6 +22,7 @@
 - There's one spring for each endpoint and peer that it reports to. Its length is the mean of the first eight samples, and each later one counts for an eighth. Samples don't expire.
 - Each spring leans a microsecond off its line, so that endpoints at one point or on one line can spread out.
 - Springs can come to rest with an error left, even where an exact layout exists.
+- The next round is never more than `ROUND_SECONDS` away, even just after that's been lowered. If copies differ, the shortest applies.
 - An endpoint's `position` and `samples` are as of the last round. One that loses all of its samples stays where it had got to.
 - Positions are within 100,000 ms of the origin on each axis, and an endpoint that's pushed further stops there. A reported time is 0 to 60,000 ms.
 - A lookup's later pages keep its first page's positions, but use the key's rule and the endpoints' labels as they are now. An endpoint that's registered meanwhile ranks where it was placed. A page that's asked for from another position, or with a search that isn't written exactly as before, gets 400.

@@ -26,11 +26,18 @@ pub fn schedule_from_settings() -> Schedule {
 
 data Layout is Row { round: Int }
 
+// A time that's more than a pause away was saved under other settings, and isn't waited for.
+fn due_layout() -> sql.Writable<access.Layouts, sql.Everyone> {
+  pause = settings.Given<Schedule>.get().pause
+  access.for_rounds().layouts
+    .where("replaced_at is null and (relax_at <= now() or relax_at > now() + {pause})")
+}
+
 pub fn run() {
   jobs_sql.run_due(
     "relaxation",
-    () => access.for_rounds().layouts.where("replaced_at is null"),
-    "relax_at",
+    due_layout,
+    due: none,
     once_per: "round",
     begin,
     job => relax(job.value),
