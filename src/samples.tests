@@ -78,3 +78,13 @@ test "a retry under its key is counted once, even if a reply is lost" {
     expect saved() == "1>2 5ms x1"
   })
 }
+
+test "asking to forget one peer's samples is refused, and doesn't forget them all" {
+  with_server(() => {
+    ann = add_key("ann", "agent")
+    (a, b, c) = (register(ann, "a"), register(ann, "b"), register(ann, "c"))
+    _ = scene.report(ann, a, [(b, 5.0), (c, 6.0)])
+    expect ann.delete("/endpoints/{a}/samples?to={b}").status() == 400
+    expect saved() == "1>2 5ms x1, 1>3 6ms x1"
+  })
+}
