@@ -1,0 +1,54 @@
+import keys
+import server/scenarios { Reply, TestClient, anonymous }
+import ./scene { add_key, operator, register, with_server }
+
+with scenarios
+with Keys, keys.KeyChecks = scene.server_keys()
+
+fn send(client: TestClient, method: Str, target: Str, body: Str) -> Reply {
+  match method {
+    "GET" => client.get(target)
+    "POST" => client.post(target, body)
+    "PUT" => client.put(target, body)
+    else => client.delete(target)
+  }
+}
+
+// Each has its method, its path with all of the parameters that it takes, and its body. They all
+// succeed in this order.
+const requests: [(Str, Str, Str)] = [
+  ("GET", "/lookup?x=0&y=0&z=0&search=true&limit=1&after=", ""),
+  ("GET", "/labels?limit=1&after=", ""),
+  ("PUT", "/labels/canary?", `{"kind":"bool"}`),
+  ("GET", "/endpoints?limit=1&after=", ""),
+  ("POST", "/endpoints?", `{"name":"b","address":"b:80"}`),
+  ("GET", "/endpoints/1?", ""),
+  ("PUT", "/endpoints/1?", `{"address":"a:81","labels":{}}`),
+  ("POST", "/endpoints/1/samples?", `{"samples":[]}`),
+  ("DELETE", "/endpoints/1/samples?", ""),
+  ("DELETE", "/endpoints/1?", ""),
+  ("GET", "/keys?limit=1&after=", ""),
+  ("POST", "/keys?", `{"name":"bo","role":"client","rule":"true"}`),
+  ("PUT", "/keys/1/rule?", `{"rule":"false"}`),
+  ("POST", "/keys/1/token?", ""),
+  ("DELETE", "/keys/1?", ""),
+]
+
+test "every route refuses a parameter that it doesn't take, even one that another route does" {
+  with_server(() => {
+    ann = add_key("ann", "agent")
+    _ = register(ann, "a")
+    for (method, target, body) in requests {
+      client = if target.starts_with("/endpoints") { ann } else { operator() }
+      for name in ["search", "x", "limit", "after", "to", "dry_run"] {
+        if target.contains("{name}=") { continue }
+        refused = send(client, method, "{target}&{name}=1", body)
+        expect refused.status() == 400 and refused.text_at("code") == "unknown_parameter"
+        expect refused.text_at("field") == name
+        expect send(anonymous(), method, "{target}&{name}=1", body).status() == 401
+      }
+
+      expect send(client, method, target, body).status() < 300
+    }
+  })
+}
