@@ -28,7 +28,7 @@
 - A lookup's later pages keep its first page's positions, but use the key's rule and the endpoints' labels as they are now. An endpoint that's registered meanwhile ranks where it was placed. A page that's asked for from another position, or with a search that isn't written exactly as before, gets 400.
 - A prediction rounds the distance on each axis to a nanosecond, so endpoints that differ by less may tie.
 - Each server runs six of one key's lookups at a time. The rest wait their turn, and get 429 after 20 seconds.
-- A lookup with a parameter that it doesn't have, or with one twice, gets 400.
+- A request with a query parameter that its route doesn't have, or with one twice, gets 400. /healthz ignores them.
 - A key's rule applies to its own endpoints too, in lookups and as peers. Under /endpoints, an agent always reaches its own. The operator's lookups see everything.
 - A report lists any peer that's missing or hidden as `unknown`, and records the rest. One that names the endpoint itself is refused whole.
 - Deleting a key deletes its endpoints, and deleting an endpoint deletes the samples from it and to it. Replacing a token keeps them. A deleted key and its endpoints are gone from every reply and later round at once, though their rows may stay in the database for some minutes.

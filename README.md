@@ -62,11 +62,12 @@ These cover a round that finishes. That it does finish, that it reads the right 
 - A later page only goes ahead if its cursor has the request's position and the digest of its search. It then asks for that cursor's round, and its own `next` keeps all three.
 
 **Only tested:**
-- That a lookup keeps to the search and the key's rule, in the right order, since a proof can't see what SQL does. A plain model checks every page of random lookups while rounds move the endpoints, and each operator on each kind of field. Misspelled parameters have plain tests.
+- That a lookup keeps to the search and the key's rule, in the right order, since a proof can't see what SQL does. A plain model checks every page of random lookups while rounds move the endpoints, and each operator on each kind of field.
 - That paging neither repeats nor skips, with ties, rounds and restarts between pages.
 - That saved rounds match a plain model on drawn fleets, with mixed damping and counts on both sides of the minimum, and that endpoints settle. Each round is applied whole and once under simulated crashes and lost connections.
 - That a key is sent the same bytes whether or not the endpoints that its rule hides exist, apart from the two exceptions in NOTES.md. That's tried on every route, on drawn fleets and rules, and at the quota of peers. A script also checks that a slow search takes no longer for matching hidden endpoints.
 - That only an endpoint's agent changes it, and only the operator changes keys and labels.
+- That every route refuses a query parameter that it doesn't have.
 - That other keys and the rounds go on while one key floods the server with slow searches.
 - That a new rule, a new token or a delete cuts a key off while none of its rows can be changed, and that a deleted key's rows are all removed later.
 
@@ -75,4 +76,4 @@ These cover a round that finishes. That it does finish, that it reads the right 
 test/replicas.py runs two real copies on one database, and slow/full_size.sh does so with 10,000 endpoints and 320,000 springs. At that size a lookup took about 40 ms on four cores, and a round under a second. A lookup reads every endpoint that its key may see, so its time grows with them.
 
 ## The code
-In src/, space, springs and relaxation are the arithmetic, rounds runs it, and layouts has its saved results. access says who may reach which rows, and database has the tables. api_keys, labels, endpoints, samples and lookup have the routes, and purge clears up after deleted keys. The plain models are in model.tests and round_model.tests.
+In src/, space, springs and relaxation are the arithmetic, rounds runs it, and layouts has its saved results. access says who may reach which rows, and database has the tables. api_keys, labels, endpoints, samples and lookup have the routes, parameters lists what their queries may have, and purge clears up after deleted keys. The plain models are in model.tests and round_model.tests.

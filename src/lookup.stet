@@ -3,7 +3,6 @@ import error
 import filters
 import json { Json }
 import sql { Row }
-import url
 import server/db { Page, Tx }
 import server/db_query
 import server/http { SignedIn }
@@ -21,6 +20,7 @@ pub fn add_routes(edit router: http.Router<Text>) { router.read("GET /lookup", l
 type Coordinate = F64 where it.abs() <= space.reach, "must be within 100000 of 0"
 type PageSize = Int where 1 <= it <= 100
 
+// parameters.stet lists these names too.
 data Lookup is http.Query {
   search: Text = "",
   x: Coordinate,
@@ -30,19 +30,6 @@ data Lookup is http.Query {
   after: Text? = none,
 }
 
-const parameters: [Str] = ["search", "x", "y", "z", "limit", "after"]
-
-// The library skips a name that it doesn't know, so a misspelled `search` would match everything.
-fn check_parameters(request: http.Request) {
-  (_, query) = request.target().cut('?')
-  for given in url.parse_query(query else "") {
-    if not parameters.has(given.name) {
-      refusal = error.bad_request("isn't one of a lookup's parameters", code: "unknown_parameter")
-      fail error.with_field(refusal, given.name)
-    }
-  }
-}
-
 data Match is Json { endpoint: Located, predicted_ms: F64 }
 data Matches is Json { items: List<Match>, next: Text? }
 
@@ -50,8 +37,7 @@ data Matches is Json { items: List<Match>, next: Text? }
 const at_once_per_key = 6
 
 // A lookup waits for its turn before it takes a connection, so that one key can't hold them all.
-fn look_up_in_turn(caller: SignedIn<Text>, request: http.Request, lookup: Lookup) -> Matches {
-  check_parameters(request)
+fn look_up_in_turn(caller: SignedIn<Text>, lookup: Lookup) -> Matches {
   slots.run_when_free("lookups by {caller.id}", () => at_once_per_key, 20s, () => {
     db.snapshot(tx => look_up(caller, edit tx, lookup))
   }) else fail error.new(429, "This key has too many lookups under way.", code: "busy")

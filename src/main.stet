@@ -11,6 +11,7 @@ import server/http
 import ./access { Role }
 import ./api_keys
 import ./database
+import ./parameters
 import ./purge
 import ./rounds
 import ./samples
@@ -60,6 +61,7 @@ fn main() {
         http_config,
         request => access.sign_in(request, admin_token),
         http.json_errors,
+        order: parameters.OnlyKnown {},
         add_routes,
       )
     }
