@@ -66,6 +66,16 @@ fn look_up(caller: SignedIn<Text>, edit tx: Tx, lookup: Lookup) -> Matches {
     any layouts.locate(_, _) returned located { identical(located, rows) }
   }
 
+  // The reply has the whole page that the database ranked, in its order.
+  claim if succeeds {
+    any db_query.Query.page_in<Rank> returned page {
+      result.items.size == page.items.size and every i, rank in page.items {
+        result.items[i].endpoint.id == rank.id
+          and identical(result.items[i].predicted_ms, rank.predicted_ms)
+      }
+    }
+  }
+
   // A later page has the positions of its cursor's round, and passes that round on.
   claim before layouts.locate(_, round) {
     if lookup.after is some(after) {
