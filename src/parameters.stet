@@ -19,9 +19,10 @@ pub OnlyKnown is http.Order<Text> {
   fn answer(self, edit arrived: http.Arrived<Text>, steps: http.OrderSteps<Text>) -> http.Response {
     found = arrived.require_route()
     arrived.require_caller()
+    method = if found.method == "HEAD" { "GET" } else { found.method }
     (_, query) = arrived.request().target().cut('?')
     for given in url.parse_query(query else "") {
-      if not is_taken("{found.method} {arrived.pattern(found)}", given.name) {
+      if not is_taken("{method} {arrived.pattern(found)}", given.name) {
         refusal =
           error.bad_request("isn't one of this route's parameters", code: "unknown_parameter")
         fail error.with_field(refusal, given.name)

@@ -49,6 +49,7 @@ test "every route refuses a parameter that it doesn't take, even one that anothe
       }
 
       expect send(client, method, target, body).status() < 300
+      if method == "GET" { expect client.call("HEAD", target, "").status() == 200 }
     }
   })
 }
