@@ -1,7 +1,10 @@
 # Notes
 
 ## Open questions about the spec
-- **Whose sample is a measurement?** A spring pulls on both of its ends, so a time that A reports to B counts as a sample for both. Otherwise a replica that only answers pings would never be placed.
+- **Whose sample is a measurement?** A spring pulls on both of its ends, so a time that A reports to B counts as a sample for both. Otherwise a replica that only answers pings would never be placed. But then any agent that can see my endpoint can move it, and end its damping: one report of eight samples of 60,000 ms moved one by 26,000 ms in three rounds. I can't see or remove that spring, and hiding my endpoint doesn't stop it. The alternative is that a spring only moves the end that reported it.
+- **Does an endpoint that loses all of its samples go back to where it was placed?** No, it stays where it had got to, which is usually the better guess. To place it again, its agent registers it anew.
+- **Should a lookup leave out endpoints that are unmeasured or silent?** It doesn't. A new one ranks where it was placed, by default the origin, and a dead one is returned until its agent deletes it. A search can ask for `samples >= 8`, but not for recent ones.
+- **How good do predictions have to be?** Nothing is promised, and springs can come to rest with an error left even where an exact layout exists. Of 40 sites in a 200 ms cube that each reported exact times to four others, only 10 were predicted their true nearest after 320 rounds.
 - **Is "its damping fraction" one setting, or each endpoint's own?** Both: an endpoint may be given its own, and otherwise has the server's.
 - **How can paging never skip or repeat while endpoints move?** A fixed order isn't enough, so every page of a lookup uses the positions that its first page used. Those are kept for five minutes after a round replaces them. A later page gets 410, and the client starts again.
 - **How hidden is a hidden endpoint?** A key is told nothing of one, with two exceptions that come from sharing a registry. A spring between a hidden endpoint and a visible one moves the visible one and counts in its `samples`. And ids come from one counter, so a gap shows that something was registered. Closing those would take a space for each rule, and random ids. A search is never run on a hidden endpoint, but the rule is, so a lookup's time still grows with their number.
@@ -12,8 +15,8 @@
 2. A lookup never gives me an endpoint that my key's rule hides. No page, receipt, quota or refusal tells me whether there is one.
 3. Results come nearest first, with ties by id, and paging never repeats or skips an endpoint.
 4. In one round, an endpoint with fewer samples than the minimum moves at most its damping fraction of the full step.
-5. An endpoint with no samples stays where it was placed.
-6. Only my agent changes my endpoints or reports from them, and only the operator changes keys, rules and labels.
+5. An endpoint with no samples doesn't move, so one that never had any stays where it was placed.
+6. Only my agent edits or deletes my endpoints, or reports from them, and only the operator changes keys, rules and labels.
 7. A round is applied whole and once, however many replicas run or crash.
 8. The operator can cut a key off at once, however much it has stored and however busy it is.
 
@@ -21,9 +24,8 @@
 - An endpoint's full step is a quarter of the mean force of its springs. A spring's force is the measured latency less the predicted one.
 - There's one spring for each endpoint and peer that it reports to. Its length is the mean of the first eight samples, and each later one counts for an eighth. Samples don't expire.
 - Each spring leans a microsecond off its line, so that endpoints at one point or on one line can spread out.
-- Springs can come to rest with an error left, even where an exact layout exists.
 - The next round is never more than `ROUND_SECONDS` away, even just after that's been lowered. If copies differ, the shortest applies.
-- An endpoint's `position` and `samples` are as of the last round. One that loses all of its samples stays where it had got to.
+- An endpoint's `position` and `samples` are as of the last round.
 - Positions are within 100,000 ms of the origin on each axis, and an endpoint that's pushed further stops there. A reported time is 0 to 60,000 ms.
 - A lookup's later pages keep its first page's positions, but use the key's rule and the endpoints' labels as they are now. An endpoint that's registered meanwhile ranks where it was placed. A page that's asked for from another position, or with a search that isn't written exactly as before, gets 400.
 - A prediction rounds the distance on each axis to a nanosecond, so endpoints that differ by less may tie.

@@ -43,7 +43,7 @@ While it runs, make an agent's key, register two endpoints, report a time and lo
 | | `GET /labels` | |
 | Anyone | `GET /healthz` | |
 
-A list has `items`, and a `next` to send as `after` unless it's the last page. A lookup's later pages repeat its search and position. A lookup's items each have an `endpoint` and its `predicted_ms`. A client's own position is that of an endpoint beside it. To retry a report without counting it twice, send an `idempotency-key` header.
+A list takes `limit` and `after`. It has `items`, and a `next` to send as `after` unless it's the last page. A lookup's later pages repeat its search and position. A lookup's items each have an `endpoint` and its `predicted_ms`. A client's own position is that of an endpoint beside it. To retry a report without counting it twice, send an `idempotency-key` header.
 
 A **search**, or a key's visibility **rule**, can name any declared label, `id`, `agent_id`, `name` and `address`. A search can also name `samples` and `predicted_ms`. Both have `=`, `!=`, `<`, `<=`, `>`, `>=`, `in (…)`, `contains`, `starts_with`, `like`, `and`, `or`, `not`, `true` and `false`. A missing label is `null`, so it fails every comparison with a value, and passes a negated one such as `!=`. Texts compare by their bytes, but `contains`, `starts_with` and `like` ignore the case of ASCII letters.
 
@@ -53,9 +53,10 @@ A **search**, or a key's visibility **rule**, can name any declared label, `id`,
 - One that no spring touches stays exactly where it is.
 - With fewer samples than the minimum, it takes its damping fraction of the full step, and otherwise all of it. Only the edge of the space cuts that short. It never goes further along any axis, to within 1e-9 ms of rounding.
 - A spring's force is as large as the error in its prediction, to within 1e-6 ms. It never pulls together ends that are too near, or pushes apart ends that are too far, along any axis where they're over two microseconds apart.
-- Another sample adds one to a spring's count, and leaves its length between the old length and the sample, to within rounding.
 
-These cover a round that finishes. That it does finish, that it reads the right endpoints and every batch of springs, and that it saves what it worked out are only tested.
+These cover a round that finishes. That it does finish, that it reads the right endpoints and every batch of springs, and that it saves what it worked out are only tested. So is the formula for a distance, which the claims share with the code.
+
+**Proved of one more sample:** it adds one to a spring's count, and leaves its length between the old length and the sample, to within rounding. That a report gives each sample to the right spring, and saves it, is only tested.
 
 **Proved of a lookup,** up to its SQL:
 - The rows that it hands on to be ranked and shown are those that it got for the caller's own rule. The reply keeps the database's ranking, and drops nothing.
@@ -64,7 +65,7 @@ These cover a round that finishes. That it does finish, that it reads the right 
 **Only tested:**
 - That a lookup keeps to the search and the key's rule, in the right order, since a proof can't see what SQL does. A plain model checks every page of random lookups while rounds move the endpoints, and each operator on each kind of field.
 - That paging neither repeats nor skips, with ties, rounds and restarts between pages.
-- That saved rounds match a plain model on drawn fleets, with mixed damping and counts on both sides of the minimum, and that endpoints settle. Each round is applied whole and once under simulated crashes and lost connections.
+- That saved rounds match a plain model on drawn fleets, with mixed damping and counts on both sides of the minimum, and that endpoints settle when every pair is measured. Rounds keep to the pause that's set now. Each round is applied whole and once under simulated crashes and lost connections.
 - That a key is sent the same bytes whether or not the endpoints that its rule hides exist, apart from the two exceptions in NOTES.md. That's tried on every route, on drawn fleets and rules, and at the quota of peers. A script also checks that a slow search takes no longer for matching hidden endpoints.
 - That only an endpoint's agent changes it, and only the operator changes keys and labels.
 - That every route refuses a query parameter that it doesn't have.
@@ -73,7 +74,7 @@ These cover a round that finishes. That it does finish, that it reads the right 
 
 **Checked at run time:** the ranges of positions, latencies, fractions and steps, and that a spring has a direction. The database refuses to change or remove a label, to update a saved position, or to store a spring that's out of range or has both ends on one endpoint.
 
-test/replicas.py runs two real copies on one database, and slow/full_size.sh does so with 10,000 endpoints and 320,000 springs. At that size a lookup took about 40 ms on four cores, and a round under a second. A lookup reads every endpoint that its key may see, so its time grows with them.
+test/replicas.py runs two real copies on one database, and slow/full_size.sh does so with 10,000 endpoints and 320,000 springs. At that size a lookup took about 40 ms on four cores, and a round under a second. A lookup tests its key's rule on every endpoint, and its search on those that pass, so its time grows with both. The largest search took about 5 s.
 
 ## The code
 In src/, space, springs and relaxation are the arithmetic, rounds runs it, and layouts has its saved results. access says who may reach which rows, and database has the tables. api_keys, labels, endpoints, samples and lookup have the routes, parameters lists what their queries may have, and purge clears up after deleted keys. The plain models are in model.tests and round_model.tests.
