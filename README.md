@@ -74,7 +74,7 @@ These cover a round that finishes. That it does finish, that it reads the right 
 
 **Checked at run time:** the ranges of positions, latencies, fractions and steps, and that a spring has a direction. The database refuses to change or remove a label, to update a saved position, or to store a spring that's out of range or has both ends on one endpoint.
 
-test/replicas.py runs two real copies on one database, and slow/full_size.sh does so with 10,000 endpoints and 320,000 springs. At that size a lookup took about 40 ms on four cores, and a round under a second. A lookup tests its key's rule on every endpoint, and its search on those that pass, so its time grows with both. The largest search took about 5 s.
+test/replicas.py runs two real copies on one database, and slow/full_size.sh does so with 10,000 endpoints and 320,000 springs. At that size a lookup took about 40 ms on four cores, and a round under a second. A lookup tests its key's rule on every endpoint, and its search on those that pass, so its time grows with both. A search of 498 comparisons that all fail took about 5 s.
 
 ## The code
 In src/, space, springs and relaxation are the arithmetic, rounds runs it, and layouts has its saved results. access says who may reach which rows, and database has the tables. api_keys, labels, endpoints, samples and lookup have the routes, parameters lists what their queries may have, and purge clears up after deleted keys. The plain models are in model.tests and round_model.tests.
