@@ -1,14 +1,7 @@
 # Notes
 
 ## Open questions about the spec
-- **Whose sample is a measurement?** A spring pulls on both of its ends, so a time that A reports to B counts as a sample for both. Otherwise a replica that only answers pings would never be placed. But then any agent that can see my endpoint can move it, and end its damping: one report of eight samples of 60,000 ms moved one by 26,000 ms in three rounds. I can't see or remove that spring, and hiding my endpoint doesn't stop it. The alternative is that a spring only moves the end that reported it.
-- **Does an endpoint that loses all of its samples go back to where it was placed?** No, it stays where it had got to, which is usually the better guess. To place it again, its agent registers it anew.
-- **Should a lookup leave out endpoints that are unmeasured or silent?** It doesn't. A new one ranks where it was placed, by default the origin, and a dead one is returned until its agent deletes it. A search can ask for `samples >= 8`, but not for recent ones.
-- **How good do predictions have to be?** Nothing is promised, and springs can come to rest with an error left even where an exact layout exists. Of 40 sites in a 200 ms cube that each reported exact times to four others, only 10 were predicted their true nearest after 320 rounds.
-- **Is "its damping fraction" one setting, or each endpoint's own?** Both: an endpoint may be given its own, and otherwise has the server's.
-- **How can paging never skip or repeat while endpoints move?** A fixed order isn't enough, so every page of a lookup uses the positions that its first page used. Those are kept for five minutes after a round replaces them. A later page gets 410, and the client starts again.
-- **How hidden is a hidden endpoint?** A key is told nothing of one, with two exceptions that come from sharing a registry. A spring between a hidden endpoint and a visible one moves the visible one and counts in its `samples`. And ids come from one counter, so a gap shows that something was registered. Closing those would take a space for each rule, and random ids. A search is never run on a hidden endpoint, but the rule is, so a lookup's time still grows with their number.
-- **Which labels are there?** The spec says "such as", so the operator declares them, each with a kind. A misspelled label in a visibility rule is then refused, where it could otherwise show too much.
+None.
 
 ## Rules that must always hold
 1. A lookup never gives me an endpoint that fails my search.
@@ -22,19 +15,26 @@
 
 ## Other rules
 - An endpoint's full step is a quarter of the mean force of its springs. A spring's force is the measured latency less the predicted one.
+- A spring pulls on both of its ends, and its samples count for both. So any agent that can see my endpoint can move it and end its damping. I can't see or remove that spring, and hiding my endpoint doesn't stop it.
+- An endpoint may be given its own damping fraction, and otherwise has the server's.
+- An endpoint that loses all of its samples stays where it had got to. To place it again, its agent registers it anew.
+- No accuracy is promised of predictions. Springs can come to rest with an error left even where an exact layout exists, above all if each endpoint has few peers.
 - There's one spring for each endpoint and peer that it reports to. Its length is the mean of the first eight samples, and each later one counts for an eighth. Samples don't expire.
 - Each spring leans a microsecond off its line, so that endpoints at one point or on one line can spread out.
 - The next round is never more than `ROUND_SECONDS` away, even just after that's been lowered. If copies differ, the shortest applies.
 - An endpoint's `position` and `samples` are as of the last round.
 - Positions are within 100,000 ms of the origin on each axis, and an endpoint that's pushed further stops there. A reported time is 0 to 60,000 ms.
-- A lookup's later pages keep its first page's positions, but use the key's rule and the endpoints' labels as they are now. An endpoint that's registered meanwhile ranks where it was placed. A page that's asked for from another position, or with a search that isn't written exactly as before, gets 400.
+- A lookup includes endpoints that are unmeasured or silent. A new one ranks where it was placed, by default the origin, and a dead one is returned until its agent deletes it. A search can ask for `samples >= 8`, but not for recent ones.
+- Every page of a lookup uses the positions that its first page used. Those are kept for five minutes after a round replaces them. After that a page gets 410, and the client starts again.
+- A lookup's later pages use the key's rule and the endpoints' labels as they are now. An endpoint that's registered meanwhile ranks where it was placed. A page that's asked for from another position, or with a search that isn't written exactly as before, gets 400.
 - A prediction rounds the distance on each axis to a nanosecond, so endpoints that differ by less may tie.
 - Each server runs six of one key's lookups at a time. The rest wait their turn, and get 429 after 20 seconds.
 - A request with a query parameter that its route doesn't have, or with one twice, gets 400. /healthz ignores them.
 - A key's rule applies to its own endpoints too, in lookups and as peers. Under /endpoints, an agent always reaches its own. The operator's lookups see everything.
+- A key is told nothing of a hidden endpoint, with two exceptions. A spring between a hidden endpoint and a visible one moves the visible one and counts in its `samples`. And ids come from one counter, so a gap shows that something was registered. A search is never run on a hidden endpoint, but the rule is, so a lookup's time grows with their number.
 - A report lists any peer that's missing or hidden as `unknown`, and records the rest. One that names the endpoint itself is refused whole.
 - Deleting a key deletes its endpoints, and deleting an endpoint deletes the samples from it and to it. Replacing a token keeps them. A deleted key and its endpoints are gone from every reply and later round at once, though their rows may stay in the database for some minutes.
 - An endpoint's name is unique among its agent's, and can't change. Agents are trusted about their own labels and times.
-- A label can't be removed or change its kind. A value that's undeclared or of another kind gets 400. A text has up to 200 characters, and a number up to 40, with no exponent.
+- The operator declares the labels, each with a kind, so a misspelled one in a rule is refused. A label can't be removed or change its kind. A value that's undeclared or of another kind gets 400. A text has up to 200 characters, and a number up to 40, with no exponent.
 - A peer that has become hidden doesn't count toward the quota of peers. When a report needs such a place, all of that endpoint's samples to hidden peers are forgotten.
 - Past a quota, a write gets 409: 500 labels, 10,000 endpoints for each key, and 1,000 peers that one endpoint reports to. A report has up to 1,000 samples, a rule up to 4,000 bytes, and a body up to 64 KiB.
