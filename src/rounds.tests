@@ -1,8 +1,10 @@
+import json
 import keys
 import server/db
 import server/scenarios { TestClient, kill, start }
 import server/test_db
 import ./scene { add_key, at, finish_round, names, register, report, search, with_server }
+import ./space { Vector }
 
 with scenarios
 with Keys, keys.KeyChecks = scene.server_keys()
@@ -10,6 +12,14 @@ with Keys, keys.KeyChecks = scene.server_keys()
 fn x_of(agent: TestClient, id: Int) -> Text {
   (agent.get("/endpoints/{id}").json_at("position.x").to_float()
     else panic("it's a number")).to_fixed(2)
+}
+
+fn position_of(agent: TestClient, id: Int) -> Vector {
+  json.decode<Vector>(agent.get("/endpoints/{id}").json_at("position"))
+}
+
+fn is_at(agent: TestClient, id: Int, x: F64, y: F64) -> Bool {
+  (position_of(agent, id) - Vector { x, y, z: 0.0 }).length() <= 0.01
 }
 
 // The spring is 80 ms too long, so each end's first full step is 20 ms.
@@ -55,6 +65,36 @@ test "lookups come to follow what was measured, and not where endpoints were pla
     )
     expect names(found) == "home fast slow"
     expect found.json_at("items.2.predicted_ms").to_float() is some(ms) and (ms - 90.0).abs() < 0.1
+  })
+}
+
+test "another agent's wild time doesn't send lookups to the far cache" {
+  set_time_limit(2m)
+  with_server(() => {
+    finish_round()
+    (ann, bo) = (add_key("ann", "agent"), add_key("bo", "agent"))
+    web = register(ann, "web")
+    near = register(ann, "near", at(10.0) + `,"labels":{"role":"cache"}`)
+    far = register(ann, "far", at(-150.0) + `,"labels":{"role":"cache"}`)
+    probe = register(bo, "probe", at(10.0, 40.0))
+    for (a, b, rtt_ms) in [(web, near, 10.0), (web, far, 150.0), (near, far, 160.0)] {
+      _ = report(ann, a, List.filled(8, (b, rtt_ms)))
+      _ = report(ann, b, List.filled(8, (a, rtt_ms)))
+    }
+
+    expect report(bo, probe, [(near, 60_000.0)]).int_at("recorded") == 1
+    finish_round()
+    expect is_at(ann, near, 10.0, -5.0) and is_at(bo, probe, 10.0, 46.25)
+    expect is_at(ann, web, 0.0, 0.0) and is_at(ann, far, -150.0, 0.0)
+
+    caches = `role = "cache"`.percent_encode()
+    for _ in 0..100 {
+      finish_round()
+      from = position_of(ann, web)
+      found = ann.get("/lookup?x={from.x}&y={from.y}&z={from.z}&search={caches}")
+      expect names(found) == "near far"
+      expect found.json_at("items.0.predicted_ms").to_float() is some(ms) and ms < 35.0
+    }
   })
 }
 
