@@ -141,6 +141,15 @@ pub fn Round.outcomes(self, settings: Settings) -> List<Outcome> {
     }
   }
 
+  // No reported time moves an endpoint over 25 ms, or over its damping fraction of that. Rounding
+  // grows with the number of springs, and a microsecond covers it for a billion of them.
+  claim if @springs.size <= 1_000_000_000 {
+    every i, start in @starts {
+      (result[i].position - start.position).length()
+        <= 25.0 * start.fraction_of_step(result[i].samples, settings) + 0.001
+    }
+  }
+
   @bodies.values()
     .map(body => body.start.outcome(body.load.full_step(), body.load.samples, settings))
 }
@@ -176,8 +185,12 @@ spec fn Start.is_moved_to(
   settings: Settings,
 ) -> Bool {
   if samples == 0 { return identical(to, @position) }
-  fraction = if samples >= settings.min_samples { 1.0 } else { @damping else settings.damping }
+  fraction = @fraction_of_step(samples, settings)
   moves_by(@position, to, full_step, fraction) and moves_at_most(@position, to, full_step, fraction)
+}
+
+spec fn Start.fraction_of_step(self, samples: Int, settings: Settings) -> F64 {
+  if samples >= settings.min_samples { 1.0 } else { @damping else settings.damping }
 }
 
 spec fn start_of(id: Int, starts: [Start]) -> Start? { starts.first_where(start => start.id == id) }

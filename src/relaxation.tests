@@ -50,6 +50,31 @@ test "the edge of the space stops an endpoint" {
   expect xs(relax(pair, [spring(1, 2, 4999.0)])) == "100000.000 98000.000"
 }
 
+// Ends may be at one point, near each other or at the edges, and a few ids share all the springs.
+test "whatever is reported, a round moves nothing over 25 ms, or its damping fraction of that" (
+  seed: Int,
+  times: List<springs.Latency>,
+  damping: Fraction,
+) {
+  var rng = random.new(seed)
+  spread = each(0.0, 300.0, 2.0 * space.reach)
+  starts = List.filled_by(5, id => Start {
+    id,
+    position: (Vector { x: rng.float(), y: rng.float(), z: rng.float() } - 0.5) * spread,
+    damping: if id == 0 { rng.float() } else { none },
+  })
+
+  all = times.map(rtt_ms => {
+    from_id = rng.below(5)
+    spring(from_id, (from_id + 1 + rng.below(4)) % 5, rtt_ms, samples: 1 + rng.below(8))
+  })
+
+  for id, outcome in relax(starts, all, Settings { ..usual, damping }) {
+    fraction = if outcome.samples < 8 { starts[id].damping else damping } else { 1.0 }
+    expect (outcome.position - starts[id].position).length() <= 25.0 * fraction + 1e-9
+  }
+}
+
 // Returns the largest error in any prediction, after so many rounds.
 fn worst_error(take first: List<Start>, all: [Spring], rounds: Int) -> F64 {
   var starts = first
