@@ -12,9 +12,10 @@ None.
 6. Only my agent edits or deletes my endpoints, or reports from them, and only the operator changes keys, rules and labels.
 7. A round is applied whole and once, however many replicas run or crash.
 8. The operator can cut a key off at once, however much it has stored and however busy it is.
+9. No time that anyone reports moves my endpoint more than 25 ms in one round, or more than its damping fraction of that while it has too few samples.
 
 ## Other rules
-- An endpoint's full step is a quarter of the mean force of its springs. A spring's force is the measured latency less the predicted one.
+- An endpoint's full step is a quarter of the mean force of its springs. A spring's force is the measured latency less the predicted one, but at most 100 ms in length, whether it pushes or pulls.
 - A spring pulls on both of its ends, and its samples count for both. So any agent that can see my endpoint can move it and end its damping. I can't see or remove that spring, and hiding my endpoint doesn't stop it.
 - An endpoint may be given its own damping fraction, and otherwise has the server's.
 - An endpoint that loses all of its samples stays where it had got to. To place it again, its agent registers it anew.

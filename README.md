@@ -2,6 +2,8 @@
 
 An HTTP service that finds the nearest replica without pinging them all. Agents register labeled endpoints and report round-trip times. In the background, each measured latency acts as a spring in a three-dimensional space, so that distance comes to predict milliseconds. A client sends a search and its position, and gets the matching endpoints, nearest first.
 
+A spring's force is the error in its prediction, but at most 100 ms, so no endpoint moves more than 25 ms in a round. That softens bad times and doesn't remove them: a wrong one goes on pulling in every round, until later samples outweigh it or its agent withdraws it. A link that's really slow is still learned, in more rounds.
+
 ## Running it
 It needs Postgres 14 or later. Any number of copies can share one database.
 
@@ -52,7 +54,8 @@ A **search**, or a key's visibility **rule**, can name any declared label, `id`,
 - Every endpoint gets one outcome. Its count is the sum of the samples of its own springs, and its full step is a quarter of their mean force. A spring only counts if the round has both of its ends.
 - One that no spring touches stays exactly where it is.
 - With fewer samples than the minimum, it takes its damping fraction of the full step, and otherwise all of it. Only the edge of the space cuts that short. It never goes further along any axis, to within 1e-9 ms of rounding.
-- A spring's force is as large as the error in its prediction, to within 1e-6 ms. It never pulls together ends that are too near, or pushes apart ends that are too far, along any axis where they're over two microseconds apart.
+- None moves more than 25 ms, or more than its damping fraction of that while it has too few samples, whatever times were reported. That's to within a microsecond of rounding, for an endpoint with up to a billion springs.
+- A spring's force is as large as the error in its prediction, but at most 100 ms, to within 1e-6 ms. It never pulls together ends that are too near, or pushes apart ends that are too far, along any axis where they're over two microseconds apart.
 
 These cover a round that finishes. That it does finish, that it reads the right endpoints and every batch of springs, and that it saves what it worked out are only tested. So is the formula for a distance, which the claims share with the code.
 
@@ -65,7 +68,7 @@ These cover a round that finishes. That it does finish, that it reads the right 
 **Only tested:**
 - That a lookup keeps to the search and the key's rule, in the right order, since a proof can't see what SQL does. A plain model checks every page of random lookups while rounds move the endpoints, and each operator on each kind of field.
 - That paging neither repeats nor skips, with ties, rounds and restarts between pages.
-- That saved rounds match a plain model on drawn fleets, with mixed damping and counts on both sides of the minimum, and that endpoints settle when every pair is measured. Rounds keep to the pause that's set now. Each round is applied whole and once under simulated crashes and lost connections.
+- That saved rounds match a plain model on drawn fleets, with mixed damping and counts on both sides of the minimum, and that endpoints settle when every pair is measured. One wild time leaves a well-measured cache first in lookups. Rounds keep to the pause that's set now. Each round is applied whole and once under simulated crashes and lost connections.
 - That a key is sent the same bytes whether or not the endpoints that its rule hides exist, apart from the two exceptions in NOTES.md. That's tried on every route, on drawn fleets and rules, and at the quota of peers. A script also checks that a slow search takes no longer for matching hidden endpoints.
 - That only an endpoint's agent changes it, and only the operator changes keys and labels.
 - That every route refuses a query parameter that it doesn't have.

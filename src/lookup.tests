@@ -126,7 +126,7 @@ test "ties go by id, across pages too" {
 fn set_up_upheaval() -> TestClient {
   finish_round()
   ann = add_key("ann", "agent")
-  ids = [("a", 1.0), ("b", 20.0), ("c", 30.0), ("d", 100.0), ("e", 400.0)].map(
+  ids = [("a", 1.0), ("b", 15.0), ("c", 20.0), ("d", 35.0), ("e", 400.0)].map(
     ((name, x)) => register(ann, name, at(x))
   )
   _ = report(ann, ids[0], [(ids[4], 0.0)])
@@ -148,7 +148,7 @@ test "endpoints that come and go between pages don't disturb the rest" {
     next = scene.search(ann, "", "&limit=2").text_at("next")
     _ = ann.delete("/endpoints/2")
     _ = register(ann, "before", at(0.0))
-    _ = report(ann, register(ann, "later", at(50.0)), [(3, 9000.0)])
+    _ = report(ann, register(ann, "later", at(30.0)), [(3, 9000.0)])
     finish_round()
     kill()
     start([])

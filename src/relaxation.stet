@@ -22,13 +22,19 @@ pub data Outcome is Row { endpoint_id: Int, position: Position, samples: Int }
 // would overshoot.
 const step_share = 0.25
 
-// No mean of forces is larger, since no latency or distance is.
+// No mean of forces comes near this.
 type Step = Vector where it.is_within(1e6)
 
 // What the springs on one endpoint add up to.
 type Load { force: Vector = space.zero, springs: Int = 0, samples: Int = 0 }
+  // Each spring adds at most 100 ms, and some rounding.
+  claim @springs >= 0
+  claim if @springs <= 1_000_000_000 { @force.length() <= F64(@springs) * 100.002 }
 
 fn Load.add(edit self, force: Vector, samples: springs.SampleCount) {
+  proved require force.length() <= 100.0001
+
+  proof if @springs <= 1_000_000_000 { space.sum_is_no_longer(@force, force) }
   @force += force
   @springs += 1
   @samples += samples
@@ -36,6 +42,9 @@ fn Load.add(edit self, force: Vector, samples: springs.SampleCount) {
 
 // It's a share of the mean force and not of the sum, so that many springs don't make it unstable.
 fn Load.full_step(self) -> Step {
+  claim if @springs <= 1_000_000_000 { result.length() <= 25.0006 }
+
+  prove if @springs <= 1_000_000_000 { @force.is_within(1e12) }
   if @springs == 0 { space.zero } else { @force / F64(@springs) * step_share }
 }
 
@@ -53,10 +62,29 @@ spec fn moves_by(from: Vector, to: Vector, step: Vector, fraction: F64) -> Bool 
     and to.z == (from.z + step.z * fraction).clamp(-100_000.0, 100_000.0)
 }
 
+// A move that's no further along any axis is no longer.
+proof fn move_is_short(from: Vector, to: Vector, step: Vector, fraction: Fraction) {
+  require step.length() <= 25.0006, moves_at_most(from, to, step, fraction)
+
+  claim (to - from).length() <= 25.0 * fraction + 0.001
+
+  (move, most) = (to - from, step * fraction)
+  prove step.is_within(26.0)
+  prove most.length() <= 25.0 * fraction + 0.00061
+  prove move.x * move.x <= most.x * most.x + 6e-8 * fraction + 1e-17
+  prove move.y * move.y <= most.y * most.y + 6e-8 * fraction + 1e-17
+  prove move.z * move.z <= most.z * most.z + 6e-8 * fraction + 1e-17
+}
+
 fn moved(from: Position, full_step: Step, fraction: Fraction) -> Position {
   claim moves_at_most(from, result, full_step, fraction)
   claim moves_at_most(from, result, full_step, 1.0)
   claim moves_by(from, result, full_step, fraction)
+  claim if full_step.length() <= 25.0006 {
+    (result - from).length() <= 25.0 * fraction + 0.001
+  } by {
+    move_is_short(from, result, full_step, fraction)
+  }
 
   space.nearest_inside(from + full_step * fraction)
 }
@@ -71,6 +99,9 @@ fn Start.outcome(self, full_step: Step, samples: Int, settings: Settings) -> Out
 
   // However the settings are chosen, nothing is thrown past its full step.
   claim moves_at_most(@position, result.position, full_step, 1.0)
+  claim if full_step.length() <= 25.0006 {
+    (result.position - @position).length() <= 25.0 * @fraction_of_step(samples, settings) + 0.001
+  }
 
   if samples == 0 {
     return Outcome { endpoint_id: @id, position: @position, samples }
@@ -142,9 +173,9 @@ pub fn Round.outcomes(self, settings: Settings) -> List<Outcome> {
   }
 
   // No reported time moves an endpoint over 25 ms, or over its damping fraction of that. Rounding
-  // grows with the number of springs, and a microsecond covers it for a billion of them.
-  claim if @springs.size <= 1_000_000_000 {
-    every i, start in @starts {
+  // grows with the number of its springs, and a microsecond covers it for a billion of them.
+  claim every i, start in @starts {
+    if spring_count(start.id, @starts, @springs) <= 1_000_000_000 {
       (result[i].position - start.position).length()
         <= 25.0 * start.fraction_of_step(result[i].samples, settings) + 0.001
     }

@@ -37,7 +37,35 @@ test "samples add up over an endpoint's springs, and forces are averaged" {
   starts = [on_x_axis(1, 0.0), on_x_axis(2, 100.0), on_x_axis(3, 200.0), on_x_axis(4, 7.0)]
   outcomes = relax(starts, [spring(1, 2, 20.0, samples: 4), spring(3, 1, 40.0, samples: 4)])
   expect outcomes.map(outcome => outcome.samples) == [8, 4, 4, 0]
-  expect xs(outcomes) == "30.000 95.000 190.000 7.000"
+  expect xs(outcomes) == "22.500 95.000 193.750 7.000"
+}
+
+fn on_plane(id: Int, x: F64, y: F64) -> Start {
+  Start { id, position: Vector { x, y, z: 0.0 }, damping: none }
+}
+
+fn are_at(outcomes: [Outcome], places: [(F64, F64)]) -> Bool {
+  outcomes.size == places.size and every i, (x, y) in places {
+    (outcomes[i].position - Vector { x, y, z: 0.0 }).length() <= 0.01
+  }
+}
+
+test "a force is limited by its length, at both ends, and damping takes a fraction of that" {
+  pair = [on_plane(1, 0.0, 0.0), on_plane(2, 300.0, 400.0)]
+  expect are_at(relax(pair, [spring(1, 2, 10.0)]), [(15.0, 20.0), (285.0, 380.0)])
+  expect are_at(relax(pair, [spring(1, 2, 10.0, samples: 1)]), [(3.75, 5.0), (296.25, 395.0)])
+}
+
+test "each spring's force is limited before the mean is taken" {
+  starts = [on_plane(1, 0.0, 0.0), on_plane(2, 1000.0, 0.0), on_plane(3, 0.0, 50.0)]
+  outcomes = relax(starts, [spring(1, 2, 10.0), spring(1, 3, 10.0)])
+  expect are_at(outcomes, [(12.5, 5.0), (975.0, 0.0), (0.0, 40.0)])
+}
+
+test "a push grows with the error until that's 100 ms" {
+  pair = [on_x_axis(1, 0.0), on_x_axis(2, 10.0)]
+  expect xs(relax(pair, [spring(1, 2, 109.0)])) == "-24.750 34.750"
+  expect xs(relax(pair, [spring(1, 2, each(110.0, 111.0, 60_000.0))])) == "-25.000 35.000"
 }
 
 test "an endpoint with no samples stays, even if there's no minimum" {
@@ -47,7 +75,7 @@ test "an endpoint with no samples stays, even if there's no minimum" {
 
 test "the edge of the space stops an endpoint" {
   pair = [on_x_axis(1, 99_999.0), on_x_axis(2, 99_000.0)]
-  expect xs(relax(pair, [spring(1, 2, 4999.0)])) == "100000.000 98000.000"
+  expect xs(relax(pair, [spring(1, 2, 4999.0)])) == "100000.000 98975.000"
 }
 
 // Ends may be at one point, near each other or at the edges, and a few ids share all the springs.
@@ -90,6 +118,12 @@ fn worst_error(take first: List<Start>, all: [Spring], rounds: Int) -> F64 {
   }
 
   worst
+}
+
+test "a link that's really slow is still learned" {
+  (rounds, apart) = each((1, 60.0), (10, 510.0), (30, 610.0))
+  error = worst_error([on_x_axis(0, 0.0), on_x_axis(1, 10.0)], [spring(0, 1, 610.0)], rounds)
+  expect (610.0 - error - apart).abs() <= 0.01
 }
 
 test "endpoints that were placed on a line leave it to form a triangle" {

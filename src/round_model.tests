@@ -51,7 +51,9 @@ fn Fleet.forecast(self, node: Node) -> Forecast {
     other = @nodes.first_where(peer => peer.id == link.from + link.to - node.id)
       else panic("a link goes with either of its ends")
     apart = distance(node.point, other.point)
-    push = (link.length() - apart) / F64(own.size) / 4.0 * fraction
+    error = link.length() - apart
+    force = if error > 100.0 { 100.0 } else if error < -100.0 { -100.0 } else { error }
+    push = force / F64(own.size) / 4.0 * fraction
     for axis in 0..3 {
       point[axis] += push * (node.point[axis] - other.point[axis]) / apart
     }

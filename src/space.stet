@@ -18,6 +18,17 @@ pub fn Vector.is_within(self, bound: F64) -> Bool {
   @x.abs() <= bound and @y.abs() <= bound and @z.abs() <= bound
 }
 
+// The triangle inequality, with room for rounding, for a long vector and a short one.
+pub proof fn sum_is_no_longer(a: Vector, b: Vector) {
+  require a.length() <= 2e11, b.length() <= 101.0
+
+  claim (a + b).length() <= a.length() + b.length() + 0.001
+
+  prove a.is_within(3e11) and b.is_within(1e3)
+  prove a.dot(b) <= a.length() * b.length() * (1.0 + 2e-15) + 1e-12
+  prove (a + b).length() <= (a.length() + b.length()) * (1.0 + 4e-15) + 1e-5
+}
+
 // How far the space goes from the origin, along each axis.
 pub const reach = 100_000.0
 

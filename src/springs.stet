@@ -22,16 +22,19 @@ pub fn Spring.with_sample(self, rtt_ms: Latency) -> Spring {
   Spring { ..self, samples, rtt_ms: @rtt_ms + (rtt_ms - @rtt_ms) / F64(min(samples, smoothing)) }
 }
 
+// There's no telling which time is wrong, so no one spring may pull or push harder than this.
+const max_force_ms = 100.0
+
 // Returns the force on the `from` end, and the other end feels its opposite.
 pub fn Spring.force(self, from: Position, to: Position) -> Vector {
-  // It's as large as the error in the predicted latency. It pushes the ends apart if they're too
-  // near, and otherwise pulls them together.
+  // It's as large as the error in the predicted latency, up to 100 ms. It pushes the ends apart if
+  // they're too near, and otherwise pulls them together.
   spec error = @rtt_ms - (from - to).length()
-  claim (result.length() - error.abs()).abs() <= 1e-6
+  claim (result.length() - min(error.abs(), 100.0)).abs() <= 1e-6
   claim follows(result, from - to, error > 0.0, ignoring: 2.0 * tilt_ms)
 
   offset = from - to
-  along(tilted(offset, @tilt()), @rtt_ms - offset.length())
+  along(tilted(offset, @tilt()), (@rtt_ms - offset.length()).clamp(-max_force_ms, max_force_ms))
 }
 
 // The vector never goes against `line`, or if not `is_forward`, never with it. That leaves out any

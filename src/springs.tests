@@ -38,7 +38,7 @@ test "every spring has a force, however near or far its ends are" (
   speck = Vector { x: 5e-324, y: -1e-200, z: 0.0 }
   places = [space.zero, speck, one.tilt(), -one.tilt(), one.tilt() * 0.5, corner, -corner]
   for from in places {
-    for to in places { expect one.force(from, to).is_within(350_000.0) }
+    for to in places { expect one.force(from, to).length() <= 100.0 + 1e-9 }
   }
 }
 
