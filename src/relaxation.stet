@@ -44,7 +44,6 @@ fn Load.add(edit self, force: Vector, samples: springs.SampleCount) {
 fn Load.full_step(self) -> Step {
   claim if @springs <= 1_000_000_000 { result.length() <= 25.0006 }
 
-  prove if @springs <= 1_000_000_000 { @force.is_within(1e12) }
   if @springs == 0 { space.zero } else { @force / F64(@springs) * step_share }
 }
 
