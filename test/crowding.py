@@ -2,12 +2,13 @@
 """Checks that slow lookups hold up neither the other keys nor the rounds."""
 import contextlib
 import http.client
+import random
 import select
 import time
 import urllib.parse
 from concurrent.futures import ThreadPoolExecutor
 
-from service import OPERATOR, add_key, call, in_parallel, look_up, ports, running, wait_for
+from service import OPERATOR, add_key, call, in_parallel, is_up, look_up, ports, running, wait_for
 
 # This takes Postgres many seconds.
 SLOW = " or ".join(f'address like "%{"a" * 80}{n}"' for n in range(200))
@@ -21,20 +22,23 @@ def begin_slow_lookup(token):
 
 
 @contextlib.contextmanager
-def flood(keys, each):
+def flood(keys, each, pause=0):
     """Has new keys send slow searches, and checks that the block ends before any is answered.
 
-    It gives the block those keys, each with its `id` and `token`.
+    Each key begins `pause` seconds after the last. It gives the block those keys, each with its `id` and `token`.
     """
     greedy = [call(OPERATOR, "POST", "/keys", {"name": "greedy", "role": "client", "rule": "true"}, 201) for _ in range(keys)]
-    slow = [begin_slow_lookup(key["token"]) for key in greedy for _ in range(each)]
+    slow = []
     try:
+        for key in greedy:
+            slow += [begin_slow_lookup(key["token"]) for _ in range(each)]
+            time.sleep(pause)
         time.sleep(1)
         yield greedy
         answers = select.poll()
         for connection in slow:
             answers.register(connection.sock, select.POLLIN)
-        assert not answers.poll(0), f"the others had to wait for {keys} keys' slow lookups"
+        assert not answers.poll(0), f"the others had to wait for {keys} keys with {each} slow lookups each"
     finally:
         for connection in slow:
             connection.close()
@@ -45,6 +49,21 @@ def report_and_see_it_applied(agent, ids):
     before = call(agent, "GET", path)["samples"]
     call(agent, "POST", f"{path}/samples", {"samples": [{"to": ids[1], "rtt_ms": 5}]})
     wait_for("a round", lambda: call(agent, "GET", path)["samples"] == before + 1)
+
+
+def use_every_other_route(agent, ids, greedy):
+    id = call(agent, "POST", "/endpoints", {"name": "new", "address": "new:80"}, 201)["id"]
+    call(agent, "PUT", f"/endpoints/{id}", {"address": "new:81", "labels": {}}, 204)
+    report_and_see_it_applied(agent, [id, ids[0]])
+    call(agent, "DELETE", f"/endpoints/{id}/samples", status=204)
+    call(agent, "DELETE", f"/endpoints/{id}", status=204)
+    call(agent, "GET", "/endpoints")
+    call(greedy["token"], "GET", "/labels")
+    call(OPERATOR, "PUT", "/labels/canary", {"kind": "bool"}, 204)
+    call(OPERATOR, "GET", "/keys")
+    add_key("client", "true")
+    call(OPERATOR, "PUT", f"/keys/{greedy['id']}/rule", {"rule": "id > 0"}, 204)
+    assert is_up(ports[0])
 
 
 with running(replicas=1):
@@ -65,5 +84,12 @@ with running(replicas=1):
         report_and_see_it_applied(agent, ids)
         call(OPERATOR, "DELETE", f"/keys/{keys[0]['id']}", status=204)
 
-    with flood(keys=5, each=12):
-        assert len(look_up(client)["items"]) == 20
+    # Keys that come one after another each take all that they can.
+    for pause in [0, 0.2]:
+        with flood(keys=5, each=12, pause=pause):
+            assert len(look_up(client)["items"]) == 20
+
+    # The last two are more requests than a server runs at once, as well as more than its connections.
+    for keys, each in [(random.randint(2, 30), random.randint(1, 20)), (700, 1), (3, 250)]:
+        with flood(keys, each) as greedy:
+            use_every_other_route(agent, ids, greedy[-1])
