@@ -13,6 +13,7 @@ None.
 7. A round is applied whole and once, however many replicas run or crash.
 8. The operator can cut a key off at once, however much it has stored and however busy it is.
 9. No time that anyone reports moves my endpoint more than 25 ms in one round, or more than its damping fraction of that while it has too few samples.
+10. No number of slow searches holds up reports, rounds or the operator's changes.
 
 ## Other rules
 - An endpoint's full step is a quarter of the mean force of its springs. A spring's force is the measured latency less the predicted one, but at most 100 ms in length, whether it pushes or pulls.
@@ -29,7 +30,8 @@ None.
 - Every page of a lookup uses the positions that its first page used. Those are kept for five minutes after a round replaces them. After that a page gets 410, and the client starts again.
 - A lookup's later pages use the key's rule and the endpoints' labels as they are now. An endpoint that's registered meanwhile ranks where it was placed. A page that's asked for from another position, or with a search that isn't written exactly as before, gets 400.
 - A prediction rounds the distance on each axis to a nanosecond, so endpoints that differ by less may tie.
-- Each server runs six of one key's lookups at a time. The rest wait their turn, and get 429 after 20 seconds.
+- When a place for a lookup comes free, it goes to the key that has the fewest running, and then to the lookup that has waited longest.
+- Cutting a key off doesn't interrupt its lookups that are running. They keep their places until they end, which is within 30 seconds of when they came.
 - A request with a query parameter that its route doesn't have, or with one twice, gets 400. /healthz ignores them.
 - A key's rule applies to its own endpoints too, in lookups and as peers. Under /endpoints, an agent always reaches its own. The operator's lookups see everything.
 - A key is told nothing of a hidden endpoint, with two exceptions. A spring between a hidden endpoint and a visible one moves the visible one and counts in its `samples`. And ids come from one counter, so a gap shows that something was registered. A search is never run on a hidden endpoint, but the rule is, so a lookup's time grows with their number.

@@ -15,6 +15,7 @@ It needs Postgres 14 or later. Any number of copies can share one database.
 |-|-|-|
 | `ADMIN_TOKEN` | required | The operator's token, of at least 16 bytes |
 | `HOST`, `PORT`, `HOSTS` | 127.0.0.1, 8080 | Where it listens, and the names that it answers to |
+| `SQL_POOL` | 16 | Each copy's connections to the database, from 4 to 256 |
 | `ROUND_SECONDS` | 5 | The pause between relaxation rounds |
 | `MIN_SAMPLES` | 8 | An endpoint with fewer samples is damped |
 | `DAMPING` | 0.25 | The fraction of its full step that a damped endpoint takes, unless it has its own |
@@ -49,6 +50,15 @@ A list takes `limit` and `after`. It has `items`, and a `next` to send as `after
 
 A **search**, or a key's visibility **rule**, can name any declared label, `id`, `agent_id`, `name` and `address`. A search can also name `samples` and `predicted_ms`. Both have `=`, `!=`, `<`, `<=`, `>`, `>=`, `in (…)`, `contains`, `starts_with`, `like`, `and`, `or`, `not`, `true` and `false`. A missing label is `null`, so it fails every comparison with a value, and passes a negated one such as `!=`. Texts compare by their bytes, but `contains`, `starts_with` and `like` ignore the case of ASCII letters.
 
+## Slow searches
+Each copy runs at most eleven lookups at a time, so however many keys send slow searches, other requests and the rounds still have connections. They do share the database's processors.
+
+A key's lookup starts at once if it has none running and one of the eleven places is free. Its further ones start only while fewer than six are running in all, so a key on a quiet server runs six at a time. The rest wait, and get 429 after 20 seconds.
+
+While five keys send slow searches, a key with no lookup under way doesn't wait for theirs. **It takes six such keys** to fill every place, if one of them had its six running before the others came. Eleven always do.
+
+Those numbers are for the default `SQL_POOL`. There are (`SQL_POOL` − 2) × 4 / 5 places, rounded down, and five of them are kept for keys with none running. No key has more than six. Under 16 connections a key runs fewer than six, and under 10 it takes fewer than six keys to fill the places.
+
 ## What's proved and what's tested
 **Proved of a whole round,** as the job works it out from the endpoints and springs that it has read:
 - Every endpoint gets one outcome. Its count is the sum of the samples of its own springs, and its full step is a quarter of their mean force. A spring only counts if the round has both of its ends.
@@ -65,6 +75,8 @@ These cover a round that finishes. That it does finish, that it reads the right 
 - The rows that it hands on to be ranked and shown are those that it got for the caller's own rule. The reply keeps the database's ranking, and drops nothing.
 - A later page only goes ahead if its cursor has the request's position and the digest of its search. It then asks for that cursor's round, and its own `next` keeps all three.
 
+**Proved of the count of places for lookups:** no more are taken than there are. While at most five keys hold any, another key that asks gets one, if there are six places or more. With eleven places, any key gets one while fewer than six are taken. That each lookup asks for a place and gives it back, and how many places there are, is only tested.
+
 **Only tested:**
 - That a lookup keeps to the search and the key's rule, in the right order, since a proof can't see what SQL does. A plain model checks every page of random lookups while rounds move the endpoints, and each operator on each kind of field.
 - That paging neither repeats nor skips, with ties, rounds and restarts between pages.
@@ -72,7 +84,7 @@ These cover a round that finishes. That it does finish, that it reads the right 
 - That a key is sent the same bytes whether or not the endpoints that its rule hides exist, apart from the two exceptions in NOTES.md. That's tried on every route, on drawn fleets and rules, and at the quota of peers. A script also checks that a slow search takes no longer for matching hidden endpoints.
 - That only an endpoint's agent changes it, and only the operator changes keys and labels.
 - That every route refuses a query parameter that it doesn't have.
-- That other keys and the rounds go on while one key floods the server with slow searches.
+- That other requests and the rounds go on while up to 700 keys flood the real server with slow searches, and a sixth key's lookup while five do. The order of waiting lookups, the limit of six for a key and the 429 are tested on a simulated clock.
 - That a new rule, a new token or a delete cuts a key off while none of its rows can be changed, and that a deleted key's rows are all removed later.
 
 **Checked at run time:** the ranges of positions, latencies, fractions and steps, and that a spring has a direction. The database refuses to change or remove a label, to update a saved position, or to store a spring that's out of range or has both ends on one endpoint.
@@ -80,4 +92,4 @@ These cover a round that finishes. That it does finish, that it reads the right 
 test/replicas.py runs two real copies on one database, and slow/full_size.sh does so with 10,000 endpoints and 320,000 springs. At that size a lookup took about 40 ms on four cores, and a round under a second. A lookup tests its key's rule on every endpoint, and its search on those that pass, so its time grows with both. A search of 498 comparisons that all fail took about 5 s.
 
 ## The code
-In src/, space, springs and relaxation are the arithmetic, rounds runs it, and layouts has its saved results. access says who may reach which rows, and database has the tables. api_keys, labels, endpoints, samples and lookup have the routes, parameters lists what their queries may have, and purge clears up after deleted keys. The plain models are in model.tests and round_model.tests.
+In src/, space, springs and relaxation are the arithmetic, rounds runs it, and layouts has its saved results. access says who may reach which rows, and database has the tables. api_keys, labels, endpoints, samples and lookup have the routes, turns and places say when a lookup may run, parameters lists what their queries may have, and purge clears up after deleted keys. The plain models are in model.tests and round_model.tests.

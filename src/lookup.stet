@@ -6,7 +6,6 @@ import sql { Row }
 import server/db { Page, Tx }
 import server/db_query
 import server/http { SignedIn }
-import server/slots
 import server/verbs { Verbs }
 import ./access { Endpoints, Viewer }
 import ./cursors { Cursor }
@@ -14,8 +13,13 @@ import ./fields
 import ./labels { Label }
 import ./layouts { Located }
 import ./space { Position, Vector }
+import ./turns
 
-pub fn add_routes(edit router: http.Router<Text>) { router.read("GET /lookup", look_up_in_turn) }
+// With a time limit of their own, lookups don't count among the requests that the server runs at
+// once. Otherwise those that are waiting for a turn could keep all other requests out.
+pub fn add_routes(edit router: http.Router<Text>) {
+  router.with(http.Options { time_limit: 30s }, slow => slow.read("GET /lookup", look_up_in_turn))
+}
 
 type Coordinate = F64 where it.abs() <= space.reach, "must be within 100000 of 0"
 type PageSize = Int where 1 <= it <= 100
@@ -33,14 +37,8 @@ data Lookup is http.Query {
 data Match is Json { endpoint: Located, predicted_ms: F64 }
 data Matches is Json { items: List<Match>, next: Text? }
 
-// A large search can hold one of a server's 16 database connections for many seconds.
-const at_once_per_key = 6
-
-// A lookup waits for its turn before it takes a connection, so that one key can't hold them all.
 fn look_up_in_turn(caller: SignedIn<Text>, lookup: Lookup) -> Matches {
-  slots.run_when_free("lookups by {caller.id}", () => at_once_per_key, 20s, () => {
-    db.snapshot(tx => look_up(caller, edit tx, lookup))
-  }) else fail error.new(429, "This key has too many lookups under way.", code: "busy")
+  turns.run(caller.id, () => db.snapshot(tx => look_up(caller, edit tx, lookup)))
 }
 
 fn look_up(caller: SignedIn<Text>, edit tx: Tx, lookup: Lookup) -> Matches {

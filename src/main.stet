@@ -18,6 +18,7 @@ import ./samples
 import ./lookup
 import ./endpoints
 import ./labels
+import ./turns { Turns }
 
 fn add_routes(edit router: http.Router<Text>) {
   api_keys.add_routes(edit router)
@@ -41,6 +42,7 @@ fn main() {
   }
 
   schedule = rounds.schedule_from_settings()
+  line = turns.line_from_settings()
   http_config = http.Config { max_body: 65_536, staff_role: Int(Role.operator) }
 
   // Check the settings first, since a migration can't be undone.
@@ -53,17 +55,19 @@ fn main() {
 
   // Up to four cores serve requests. They share what's created above, and the database's
   // connections. Each has its own copy of anything that's created inside this call.
-  cores.each(config.core_count(port), _ => {
-    with Db = opened, settings.Given = settings.give(schedule) {
-      http.serve(
-        host,
-        port,
-        http_config,
-        request => access.sign_in(request, admin_token),
-        http.json_errors,
-        order: parameters.OnlyKnown {},
-        add_routes,
-      )
-    }
-  })
+  with Turns = line {
+    cores.each(config.core_count(port), _ => {
+      with Db = opened, settings.Given = settings.give(schedule) {
+        http.serve(
+          host,
+          port,
+          http_config,
+          request => access.sign_in(request, admin_token),
+          http.json_errors,
+          order: parameters.OnlyKnown {},
+          add_routes,
+        )
+      }
+    })
+  }
 }

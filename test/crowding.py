@@ -12,12 +12,12 @@ from service import OPERATOR, add_key, call, in_parallel, is_up, look_up, ports,
 
 # This takes Postgres many seconds.
 SLOW = " or ".join(f'address like "%{"a" * 80}{n}"' for n in range(200))
+SLOW_QUERY = urllib.parse.urlencode({"x": 0, "y": 0, "z": 0, "search": SLOW})
 
 
 def begin_slow_lookup(token):
     connection = http.client.HTTPConnection("127.0.0.1", ports[0])
-    query = urllib.parse.urlencode({"x": 0, "y": 0, "z": 0, "search": SLOW})
-    connection.request("GET", f"/lookup?{query}", headers={"authorization": f"Bearer {token}"})
+    connection.request("GET", f"/lookup?{SLOW_QUERY}", headers={"authorization": f"Bearer {token}"})
     return connection
 
 
