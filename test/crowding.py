@@ -8,7 +8,7 @@ import time
 import urllib.parse
 from concurrent.futures import ThreadPoolExecutor
 
-from service import OPERATOR, add_key, call, in_parallel, is_up, look_up, ports, running, wait_for
+from service import OPERATOR, add_key, call, in_parallel, is_up, look_up, ports, running, taking_turns, wait_for
 
 # This takes Postgres many seconds.
 SLOW = " or ".join(f'address like "%{"a" * 80}{n}"' for n in range(200))
@@ -66,7 +66,7 @@ def use_every_other_route(agent, ids, greedy):
     assert is_up(ports[0])
 
 
-with running(replicas=1):
+with taking_turns(), running(replicas=1):
     agent, client = add_key("agent", "true"), add_key("client", "true")
     ids = in_parallel(lambda n: call(agent, "POST", "/endpoints", {"name": str(n), "address": "a" * 1000}, 201)["id"], range(1000))
 

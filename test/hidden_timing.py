@@ -6,7 +6,7 @@ Postgres chooses what to test first by the shapes of the rule and the search, so
 """
 import time
 
-from service import OPERATOR, add_key, call, in_parallel, look_up, running
+from service import OPERATOR, add_key, call, in_parallel, look_up, running, taking_turns
 
 PADDING = "a" * 190
 
@@ -53,7 +53,7 @@ def can_tell(token, right, wrong):
     return seconds_to_guess(token, right) > 4 * seconds_to_guess(token, wrong) + 0.03
 
 
-with running(replicas=1):
+with taking_turns(), running(replicas=1):
     call(OPERATOR, "PUT", "/labels/canary", {"kind": "bool"}, 204)
     agent = add_key("agent", "true")
     in_parallel(lambda n: register_hidden(agent, n), range(600))

@@ -1,5 +1,6 @@
 """What the scripts here share: they start copies of the built server, and call them."""
 import contextlib
+import fcntl
 import http.client
 import json
 import os
@@ -55,6 +56,14 @@ def add_key(role, rule):
 
 def look_up(token, **query):
     return call(token, "GET", "/lookup?" + urllib.parse.urlencode({"x": 0, "y": 0, "z": 0, **query}))
+
+
+@contextlib.contextmanager
+def taking_turns():
+    """Scripts run side by side, so one that fills the processors and one that measures time use this."""
+    with open(__file__) as lock:
+        fcntl.flock(lock, fcntl.LOCK_EX)
+        yield
 
 
 @contextlib.contextmanager
