@@ -114,5 +114,15 @@ pub Migrations is db.Schema {
         create index api_key_by_purge_at on api_key (purge_at, id) where purge_at is not null
         """,
     ).block_rollback(),
+
+    // An older build would offer endpoints that are down.
+    db.step(
+      "add_endpoint_lease",
+      """
+        alter table endpoint
+          add column ttl_seconds integer,
+          add column renewed_at timestamptz not null default now()
+        """,
+    ).block_rollback(),
   ]
 }

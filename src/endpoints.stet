@@ -11,6 +11,7 @@ import server/verbs { Verbs }
 import ./access { Agent }
 import ./labels
 import ./layouts { Located }
+import ./leases { TtlSeconds }
 import ./relaxation { Fraction }
 import ./space { Position }
 
@@ -44,6 +45,7 @@ data NewEndpoint is Json {
   labels: labels.Values = Map(),
   damping: Fraction? = none,
   position: Position = space.zero,
+  ttl_seconds: TtlSeconds? = none,
 }
 
 data Registered is Json, Row { id: Int }
@@ -55,10 +57,10 @@ fn register(agent: Agent, edit tx: Tx, new: NewEndpoint) -> Created<Registered> 
   }
 
   added = tx.execute_one<Registered>("""
-    insert into {agent.endpoints()} (agent_id, name, address, labels, damping, x, y, z)
+    insert into {agent.endpoints()} (agent_id, name, address, labels, damping, x, y, z, ttl_seconds, renewed_at)
     values (
       {agent.key_id}, {new.name}, {new.address}, {json.AsText(new.labels)}, {new.damping},
-      {new.position.x}, {new.position.y}, {new.position.z})
+      {new.position.x}, {new.position.y}, {new.position.z}, {new.ttl_seconds}, clock_timestamp())
     on conflict (agent_id, name) do nothing returning id
     """)
 
@@ -68,13 +70,19 @@ fn register(agent: Agent, edit tx: Tx, new: NewEndpoint) -> Created<Registered> 
 }
 
 // It has no position, since only a round moves an endpoint once it's placed.
-data Description is Json { address: Address, labels: labels.Values, damping: Fraction? = none }
+data Description is Json {
+  address: Address,
+  labels: labels.Values,
+  damping: Fraction? = none,
+  ttl_seconds: TtlSeconds? = none,
+}
 
 fn describe(agent: Agent, edit tx: Tx, id: Int, new: Description) {
   labels.check_values(labels.declared(edit tx), new.labels)
   tx.must_change("""
     update {agent.endpoints()}
-    set address = {new.address}, labels = {json.AsText(new.labels)}, damping = {new.damping}
+    set address = {new.address}, labels = {json.AsText(new.labels)}, damping = {new.damping},
+      ttl_seconds = {new.ttl_seconds}, renewed_at = clock_timestamp()
     where id = {id}
     """)
 }

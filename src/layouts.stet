@@ -5,6 +5,7 @@ import sql { Row }
 import server/db { Tx }
 import ./access { Endpoints }
 import ./labels
+import ./leases { State, TtlSeconds }
 import ./relaxation { Fraction }
 import ./space { Position }
 
@@ -30,6 +31,9 @@ pub data Located is Json, Row {
   damping: Fraction?,
   position: Position,
   samples: Int,
+  state: State,
+  ttl_seconds: TtlSeconds?,
+  expires_at: Moment?,
 }
 
 // The `offset` stops Postgres from testing a search on endpoints that aren't among these, where its
@@ -40,7 +44,9 @@ pub data Located is Json, Row {
 pub fn locate(endpoints: sql.Rows<Endpoints>, round: Int) -> sql.Rows<Located> {
   """
     select endpoint.id, endpoint.agent_id, endpoint.name, endpoint.address, endpoint.labels,
-      endpoint.damping,
+      endpoint.damping, endpoint.ttl_seconds,
+      {leases.state()} as state,
+      {leases.expires_at()} as expires_at,
       coalesce(moved.x, endpoint.x) as x,
       coalesce(moved.y, endpoint.y) as y,
       coalesce(moved.z, endpoint.z) as z,

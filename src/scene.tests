@@ -42,6 +42,16 @@ pub fn register(agent: TestClient, name: Str, fields: Str = "") -> Int {
   try_register(agent, name, fields).int_at("id")
 }
 
+// Sends a PUT with no labels, and with any more members in `fields`.
+pub fn describe(agent: TestClient, id: Int, fields: Str = "") -> Reply {
+  more = if fields.is_empty() { "" } else { ",{fields}" }
+  agent.put("/endpoints/{id}", "\{\"address\":\"a:80\",\"labels\":\{}{more}}")
+}
+
+pub fn state_of(agent: TestClient, id: Int) -> Text {
+  agent.get("/endpoints/{id}").text_at("state")
+}
+
 // Returns the member of a registration that places an endpoint.
 pub fn at(x: F64, y: F64 = 0.0, z: F64 = 0.0) -> Text {
   "\"position\":{json.encode(Vector { x, y, z })}"
