@@ -116,6 +116,23 @@ pub fn Agent.endpoints(self) -> sql.Writable<Endpoints, sql.Everyone> {
   Endpoints.rows().restrict_to("agent_id = {@key_id}")
 }
 
+pub type Heartbeats {}
+Heartbeats is tables.Shared { name = "heartbeat" }
+
+pub fn heartbeats() -> sql.Rows<Heartbeats> { Heartbeats.rows().read_only() }
+
+// Locks those of `ids` that are this agent's, in order, and returns them and their heartbeats.
+pub fn Agent.lock_to_renew(
+  self,
+  edit tx: Tx,
+  ids: [Int],
+) -> (List<Int>, sql.Writable<Heartbeats, sql.Everyone>) {
+  own = tx.all<Int>(
+    "select id from {@endpoints()} where id = any({ids}) order by id for no key update"
+  )
+  (own, Heartbeats.rows().restrict_to("endpoint_id = any({own})"))
+}
+
 pub type Springs {}
 Springs is tables.Shared { name = "spring" }
 

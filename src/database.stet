@@ -124,5 +124,12 @@ pub Migrations is db.Schema {
           add column renewed_at timestamptz not null default now()
         """,
     ).block_rollback(),
+
+    // Each endpoint's last heartbeat. With a foreign key, deleting the endpoint would conflict with
+    // heartbeats (heartbeats.stet).
+    db.step(
+      "create_heartbeat",
+      "create table heartbeat (endpoint_id bigint primary key, renewed_at timestamptz not null)",
+    ),
   ]
 }

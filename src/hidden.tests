@@ -44,6 +44,7 @@ test "no route tells whether there are hidden endpoints" {
       _ = report(ann, own, [(peer, 1.0), (hidden[0], 9.0)])
       _ = ann.put("/endpoints/{hidden[0]}", `{"address":"a:80","labels":{}}`)
       _ = ann.put("/endpoints/{own}", `{"address":"a:80","labels":{}}`)
+      _ = scene.heartbeat(ann, [own, hidden[0]])
       finish_round()
       _ = every_page(ann, model.lookup_path("", space.zero, 1))
       _ = register(ann, "at 3")
@@ -70,6 +71,7 @@ fn replies(seed: Int, agent: TestClient, own: Int, sites: [Site], cursors: [Text
     all.push(report(agent, own, [(site.id, 3.0)]))
     all.push(report(agent, own, [(site.id, 3.0), (own, 3.0)]))
     all.push(report(agent, site.id, [(own, 3.0)]))
+    all.push(scene.heartbeat(agent, [site.id, own]))
     all.push(agent.get("/endpoints/{site.id}"))
     all.push(agent.put("/endpoints/{site.id}", `{"address":"a:80","labels":{}}`))
     all.push(agent.delete("/endpoints/{site.id}/samples"))

@@ -44,14 +44,12 @@ pub data Located is Json, Row {
 pub fn locate(endpoints: sql.Rows<Endpoints>, round: Int) -> sql.Rows<Located> {
   """
     select endpoint.id, endpoint.agent_id, endpoint.name, endpoint.address, endpoint.labels,
-      endpoint.damping, endpoint.ttl_seconds,
-      {leases.state()} as state,
-      {leases.expires_at()} as expires_at,
+      endpoint.damping, endpoint.ttl_seconds, endpoint.expires_at, endpoint.state,
       coalesce(moved.x, endpoint.x) as x,
       coalesce(moved.y, endpoint.y) as y,
       coalesce(moved.z, endpoint.z) as z,
       coalesce(moved.samples, 0) as samples
-    from (select * from {endpoints} offset 0) endpoint left join lateral (
+    from (select * from {leases.of(endpoints)} offset 0) endpoint left join lateral (
       select * from {access.coordinates()}
       where coordinates.round = {round} and coordinates.endpoint_id = endpoint.id limit 1
     ) moved on true

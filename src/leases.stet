@@ -2,6 +2,10 @@
 // stored. Each statement works it out by the database's clock, so all copies agree on it at once.
 import json { Json }
 import sql { Row }
+import ./access { Endpoints }
+import ./labels
+import ./relaxation { Fraction }
+import ./space { Position }
 
 pub type TtlSeconds = Int where 1 <= it <= 86_400
 
@@ -9,17 +13,34 @@ pub type State = up | down
 pub State is Json
 pub State is Row
 
-// These two are expressions on a row of the table `endpoint`.
-pub type EndOfLease {}
-pub type StateNow {}
-
-// It's null if there's no lease.
-pub fn expires_at() -> sql.Fragment<EndOfLease> {
-  "endpoint.renewed_at + endpoint.ttl_seconds * interval '1 second'"
+// An endpoint with the state of its lease. `expires_at` is none if it has no lease.
+pub data Leased is Row {
+  id: Int,
+  agent_id: Int,
+  name: Text,
+  address: Text,
+  labels: json.AsText<labels.Values>,
+  damping: Fraction?,
+  placed: Position,
+  ttl_seconds: TtlSeconds?,
+  expires_at: Moment?,
+  state: State,
 }
 
+// An endpoint's own `renewed_at` is from its registration or its last PUT.
+//
 // `now()` is when the transaction began, which is after its request came and before its snapshot
 // was taken. So it sees every renewal that had been acknowledged by that time.
-pub fn state() -> sql.Fragment<StateNow> {
-  "case when {expires_at()} <= now() then 'down' else 'up' end"
+pub fn of(endpoints: sql.Rows<Endpoints>) -> sql.Rows<Leased> {
+  """
+    select *, case when expires_at <= now() then 'down' else 'up' end as state
+    from (
+      select endpoint.*, case when ttl_seconds is not null then
+        ttl_seconds * interval '1 second' + greatest(endpoint.renewed_at, (
+          select heartbeat.renewed_at from {access.heartbeats()}
+          where heartbeat.endpoint_id = endpoint.id))
+      end as expires_at
+      from {endpoints}
+    ) endpoint
+    """
 }

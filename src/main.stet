@@ -11,6 +11,7 @@ import server/http
 import ./access { Role }
 import ./api_keys
 import ./database
+import ./heartbeats
 import ./parameters
 import ./purge
 import ./rounds
@@ -24,6 +25,7 @@ fn add_routes(edit router: http.Router<Text>) {
   api_keys.add_routes(edit router)
   labels.add_routes(edit router)
   endpoints.add_routes(edit router)
+  heartbeats.add_routes(edit router)
   lookup.add_routes(edit router)
   samples.add_routes(edit router)
   router.background(rounds.run)

@@ -137,10 +137,11 @@ fn set_up_team(name: Str) -> Customer {
   _ = operator().put("/labels/version", `{"kind":"number"}`)
 
   // With no damping to copy, the test makes one up that it then takes for an id.
-  given = "\"damping\":0.5,\"labels\":\{\"region\":\"{name}\",\"version\":3.5,\"canary\":true}"
+  given = "\"damping\":0.5,\"ttl_seconds\":86400,\"labels\":\{\"region\":\"{name}\",\"version\":3.5,\"canary\":true}"
   ids = [1, 2].map(n => register(agent, "{name}-{n}", given))
   _ = agent.put("/endpoints/{ids[0]}", "\{\"address\":\"{name}:81\",{given}}")
   _ = report(agent, ids[0], [(ids[1], 0.0)])
+  _ = scene.heartbeat(agent, ids)
   _ = agent.get("/endpoints?after={agent.get("/endpoints?limit=1").text_at("next")}")
   _ = scene.search(client, "", "&after={scene.search(client, "", "&limit=1").text_at("next")}")
   Customer {

@@ -26,6 +26,7 @@ const requests: [(Str, Str, Str)] = [
   ("PUT", "/endpoints/1?", `{"address":"a:81","labels":{}}`),
   ("POST", "/endpoints/1/samples?", `{"samples":[]}`),
   ("DELETE", "/endpoints/1/samples?", ""),
+  ("POST", "/heartbeats?", `{"endpoints":[1]}`),
   ("DELETE", "/endpoints/1?", ""),
   ("GET", "/keys?limit=1&after=", ""),
   ("POST", "/keys?", `{"name":"bo","role":"client","rule":"true"}`),
@@ -39,7 +40,12 @@ test "every route refuses a parameter that it doesn't take, even one that anothe
     ann = add_key("ann", "agent")
     _ = register(ann, "a")
     for (method, target, body) in requests {
-      client = if target.starts_with("/endpoints") { ann } else { operator() }
+      client = if target.starts_with("/endpoints") or target.starts_with("/heartbeats") {
+        ann
+      } else {
+        operator()
+      }
+
       for name in ["search", "x", "limit", "after", "to", "dry_run"] {
         if target.contains("{name}=") { continue }
         refused = send(client, method, "{target}&{name}=1", body)

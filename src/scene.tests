@@ -48,6 +48,10 @@ pub fn describe(agent: TestClient, id: Int, fields: Str = "") -> Reply {
   agent.put("/endpoints/{id}", "\{\"address\":\"a:80\",\"labels\":\{}{more}}")
 }
 
+pub fn heartbeat(agent: TestClient, ids: [Int]) -> Reply {
+  agent.post("/heartbeats", json.object().put("endpoints", ids).finish())
+}
+
 pub fn state_of(agent: TestClient, id: Int) -> Text {
   agent.get("/endpoints/{id}").text_at("state")
 }
