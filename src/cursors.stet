@@ -1,27 +1,36 @@
 // A lookup's place among its pages. Distances change with every round, and with the client's own
 // position, so a place in their order only means something if both of those stay the same. And
-// under another search, it would skip whatever that one finds before it.
+// under another search or state, it would skip whatever that one finds before it.
 import codec
 import error
 import json { Json }
 import sha256
+import ./leases { Wanted }
 import ./space { Position }
 
 // `after` is the last row's distance and id, as db_query writes them. A client could forge any of
-// this, but that only picks another place among the endpoints that it may see.
-pub data Cursor is Json { round: Int, from: Position, search_digest: Text, after: Text }
+// this, but that only picks another place among the endpoints that it may see. One from before
+// there were leases has no `state`.
+pub data Cursor is Json {
+  round: Int,
+  from: Position,
+  search_digest: Text,
+  state: Wanted = :up,
+  after: Text,
+}
 
 // A cursor has this in place of its search, which may already take up most of a request.
 pub fn digest(search: Str) -> Text { codec.hex(sha256.sha256(search)[..16]) }
 
 pub fn Cursor.encode(self) -> Text { codec.base64_url(json.encode(self)) }
 
-// Reads the cursor of a client that says it's at `from`, and asks for `search`.
-pub fn decode(text: Str, from: Position, search: Str) -> Cursor {
+// Reads the cursor of a client that says it's at `from`, and asks for `search` and `state`.
+pub fn decode(text: Str, from: Position, search: Str, state: Wanted) -> Cursor {
   claim succeeds
     == (try_decode(text) is some(sent)
       and sent.from == from
-      and sent.search_digest == digest(search))
+      and sent.search_digest == digest(search)
+      and sent.state == state)
   claim if succeeds { identical(try_decode(text), some(result)) }
 
   cursor = try_decode(text) else fail error.bad_request("`after` isn't a page's `next`.")
@@ -35,6 +44,11 @@ pub fn decode(text: Str, from: Position, search: Str) -> Cursor {
     "Every page of a lookup has to have the same search.",
     code: "search_changed",
   )
+  error.check(
+    cursor.state == state,
+    "Every page of a lookup has to ask for the same state.",
+    code: "state_changed",
+  )
   cursor
 }
 
@@ -42,18 +56,22 @@ fn try_decode(text: Str) -> Cursor? {
   json.try_decode<Cursor>(try (try codec.from_base64(text)).utf8())
 }
 
-test "a cursor reads back exactly, for its own position and search alone" (
+test "a cursor reads back exactly, for its own position, search and state alone" (
   round: Int,
   search: Text,
+  state: Wanted,
   after: Text,
 ) {
   from = space.Vector { x: 0.1 + 0.2, y: -1e5, z: 5e-324 }
-  cursor = Cursor { round, from, search_digest: digest(search), after }
-  expect decode(cursor.encode(), from, search) == cursor
-  expect decode(cursor.encode(), space.Vector { ..from, x: 0.3 }, search) fails error.Error {
+  cursor = Cursor { round, from, search_digest: digest(search), state, after }
+  expect decode(cursor.encode(), from, search, state) == cursor
+  expect decode(cursor.encode(), space.Vector { ..from, x: 0.3 }, search, state) fails error.Error {
     status: 400,
     ..,
   }
 
-  expect decode(cursor.encode(), from, search + "0") fails error.Error { status: 400, .. }
+  expect decode(cursor.encode(), from, search + "0", state) fails error.Error { status: 400, .. }
+  for other in Wanted.all.filter(other => other != state) {
+    expect decode(cursor.encode(), from, search, other) fails error.Error { status: 400, .. }
+  }
 }

@@ -13,6 +13,15 @@ pub type State = up | down
 pub State is Json
 pub State is Row
 
+// Which endpoints a lookup asks for.
+pub table Wanted | states: List<State> {
+  up             | [:up]
+  down           | [:down]
+  any            | [:up, :down]
+}
+
+pub Wanted is Json
+
 // An endpoint with the state of its lease. `expires_at` is none if it has no lease.
 pub data Leased is Row {
   id: Int,

@@ -12,6 +12,7 @@ import ./cursors { Cursor }
 import ./fields
 import ./labels { Label }
 import ./layouts { Located }
+import ./leases { Wanted }
 import ./space { Position, Vector }
 import ./turns
 
@@ -27,6 +28,7 @@ type PageSize = Int where 1 <= it <= 100
 // parameters.stet lists these names too.
 data Lookup is http.Query {
   search: Text = "",
+  state: Wanted = :up,
   x: Coordinate,
   y: Coordinate,
   z: Coordinate,
@@ -55,8 +57,9 @@ fn look_up(caller: SignedIn<Text>, edit tx: Tx, lookup: Lookup) -> Matches {
     }
   }
 
-  claim before candidates(rows, _, position) {
+  claim before candidates(rows, state, _, position) {
     any layouts.locate(_, _) returned located { identical(located, rows) }
+      and state == lookup.state
       and position == asked_from
   }
 
@@ -77,10 +80,11 @@ fn look_up(caller: SignedIn<Text>, edit tx: Tx, lookup: Lookup) -> Matches {
   // A later page has the positions of its cursor's round, and passes that round on.
   claim before layouts.locate(_, round) {
     if lookup.after is some(after) {
-      any cursors.decode(text, position, search) returned cursor {
+      any cursors.decode(text, position, search, state) returned cursor {
         text == after
           and position == asked_from
           and search == lookup.search
+          and state == lookup.state
           and cursor.round == round
       }
     }
@@ -91,6 +95,7 @@ fn look_up(caller: SignedIn<Text>, edit tx: Tx, lookup: Lookup) -> Matches {
       and layouts.locate returned _
       and next.from == asked_from
       and next.search_digest == cursors.digest(lookup.search)
+      and next.state == lookup.state
   }
 
   viewer = access.viewer(caller, edit tx)
@@ -101,12 +106,12 @@ fn look_up(caller: SignedIn<Text>, edit tx: Tx, lookup: Lookup) -> Matches {
     filters.parse(lookup.search)
   }
 
-  (round, after) = where_to_begin(edit tx, lookup.after, from, lookup.search)
+  (round, after) = where_to_begin(edit tx, lookup, from)
 
-  // Only positions are as of that round. The rule and the labels are always those of now.
+  // Only positions are as of that round. The rule, labels and states are always those of now.
   known = labels.declared(edit tx)
   allowed = viewer.endpoints(known)
-  ranked = candidates(layouts.locate(allowed, round), known, from)
+  ranked = candidates(layouts.locate(allowed, round), lookup.state, known, from)
   query = db_query.build("candidates", search, nearest_first, _ => ranked)
   page = query.page_in<Rank>(edit tx, db.PageRequest { after, limit: lookup.limit })
 
@@ -114,14 +119,16 @@ fn look_up(caller: SignedIn<Text>, edit tx: Tx, lookup: Lookup) -> Matches {
   search_digest = cursors.digest(lookup.search)
   Matches {
     items: matches(edit tx, shown, page.items),
-    next: page.next.map(last => Cursor { round, from, search_digest, after: last }.encode()),
+    next: page.next.map(
+      last => Cursor { round, from, search_digest, state: lookup.state, after: last }.encode()
+    ),
   }
 }
 
 // Returns the round whose positions to rank by, and the place in that ranking.
-fn where_to_begin(edit tx: Tx, after: Str?, from: Position, search: Str) -> (Int, Text?) {
-  text = after else return (layouts.latest_round(edit tx), none)
-  cursor = cursors.decode(text, from, search)
+fn where_to_begin(edit tx: Tx, lookup: Lookup, from: Position) -> (Int, Text?) {
+  text = lookup.after else return (layouts.latest_round(edit tx), none)
+  cursor = cursors.decode(text, from, lookup.search, lookup.state)
   if not layouts.is_kept(edit tx, cursor.round) {
     fail error.new(
       410,
@@ -150,13 +157,18 @@ data Candidate is Row {
 
 // Each difference is rounded to a nanosecond before it's squared. Postgres fails a product that
 // underflows, so otherwise one endpoint at 1e-200 would break every lookup from the origin.
-fn candidates(visible: sql.Rows<Located>, known: [Label], from: Position) -> db_query.Table {
+fn candidates(
+  visible: sql.Rows<Located>,
+  wanted: Wanted,
+  known: [Label],
+  from: Position,
+) -> db_query.Table {
   rows: sql.Rows<Candidate> = """
     select id, agent_id, name, address, labels, samples,
       sqrt(
         round((x - {from.x}) * 1e6) ^ 2 + round((y - {from.y}) * 1e6) ^ 2 + round((z - {from.z}) * 1e6) ^ 2
       ) / 1e6 as predicted_ms
-    from {visible}
+    from {visible} where state = any({wanted.states})
     """
 
   var searchable = fields.of_endpoint<Candidate>(known)

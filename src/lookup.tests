@@ -66,7 +66,7 @@ test "a bad lookup is refused" {
       expect cy.get("/lookup?{query}").status() == 400
     }
 
-    for more in ["&limit=0", "&limit=101", "&after=nonsense"] {
+    for more in ["&limit=0", "&limit=101", "&after=nonsense", "&state=dead", "&state="] {
       expect scene.search(cy, "", more).status() == 400
     }
   })
@@ -190,5 +190,85 @@ test "a page is refused once its positions are gone, or if it's from elsewhere" 
     finish_round()
     expect scene.search(ann, "", "&after={next}").status() == 410
     expect test_db.rows("select 1 from coordinates where round <= 1").is_empty()
+  })
+}
+
+// ## Endpoints that are down
+
+fn names_in(client: TestClient, state: Str) -> Text {
+  names(scene.search(client, "", "&state={state}"))
+}
+
+test "an endpoint leaves lookups when its lease ends, and a heartbeat brings it back at once" {
+  with_server(settings: ["ROUND_SECONDS=3600"], () => {
+    ann = add_key("ann", "agent")
+    near = register(ann, "near", at(10.0) + `,"ttl_seconds":2`)
+    far = register(ann, "far", at(150.0))
+    expect names(scene.search(ann, "")) == "near far"
+
+    scenarios.wait(3s)
+    match each("nothing", "restart", "report") {
+      "restart" => {
+        kill()
+        start([])
+      }
+      "report" => {
+        expect report(ann, near, [(far, 140.0)]).int_at("recorded") == 1
+      }
+      else => {}
+    }
+
+    first = scene.search(ann, "", "&limit=1")
+    expect names(first) == "far" and not first.contains(`"next"`)
+    expect names(scene.search(ann, "")) == "far" and names(scene.search(operator(), "")) == "far"
+    expect ["up", "down", "any"].map(state => names_in(ann, state)) == ["far", "near", "near far"]
+    expect scene.search(ann, "", "&state=down").text_at("items.0.endpoint.state") == "down"
+
+    expect scene.heartbeat(ann, [near]).body == `{"renewed":1,"unknown":[]}`
+    expect names(scene.search(ann, "")) == "near far" and names_in(ann, "down") == ""
+  })
+}
+
+test "later pages go by who is up now, and can't ask for another state" {
+  with_server(() => {
+    ann = add_key("ann", "agent")
+    for i, ttl in [10, 100, 10, 100, 100, 5] {
+      _ = register(ann, "{i + 1}", at(F64(i + 1)) + ",\"ttl_seconds\":{ttl}")
+    }
+
+    scenarios.wait(6s)
+    first = scene.search(ann, "", "&limit=2")
+    expect names(first) == "1 2"
+
+    scenarios.wait(5s)
+    _ = scene.heartbeat(ann, [6])
+    after_first = "&limit=2&after={first.text_at("next")}"
+    second = scene.search(ann, "", after_first + each("", "&state=up"))
+    expect names(second) == "4 5"
+    expect names(scene.search(ann, "", "&limit=2&after={second.text_at("next")}")) == "6"
+
+    for other in ["any", "down"] {
+      refused = scene.search(ann, "", "{after_first}&state={other}")
+      expect refused.status() == 400 and refused.text_at("code") == "state_changed"
+    }
+
+    next = scene.search(ann, "", "&limit=1&state=down").text_at("next")
+    expect scene.search(ann, "", "&after={next}").text_at("code") == "state_changed"
+  })
+}
+
+test "a lease gives searches and rules no new name, so its names can be labels" {
+  with_server(() => {
+    ann = add_key("ann", "agent")
+    name = each("state", "ttl_seconds", "remove_after_seconds", "expires_at")
+    filter = "{name} = \"down\""
+    expect scene.search(ann, "{name} = null").status() == 400
+
+    expect operator().put("/labels/{name}", `{"kind":"text"}`).status() == 204
+    _ = register(ann, "labeled", "\"labels\":\{\"{name}\":\"down\"}")
+    _ = register(ann, "dead", `"ttl_seconds":1`)
+    scenarios.wait(2s)
+    expect names(scene.search(ann, filter, "&state=any")) == "labeled"
+    expect names_in(add_key("cy", "client", rule: filter), "any") == "labeled"
   })
 }

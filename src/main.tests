@@ -12,14 +12,19 @@ with Keys, keys.KeyChecks = scene.server_keys()
 
 // ## Lookups
 
-data Shown is json.Json { id: Int, position: Vector, samples: Int }
+data Shown is json.Json { id: Int, position: Vector, samples: Int, state: Text }
 data Found is json.Json { endpoint: Shown, predicted_ms: F64 }
 data FoundPage is json.Json { items: List<Found>, next: Text? }
 
 fn Site.as_found(self) -> Found {
   samples = @number(:samples).to_int() else panic("it's a count")
   Found {
-    endpoint: Shown { id: @id, position: @position, samples },
+    endpoint: Shown {
+      id: @id,
+      position: @position,
+      samples,
+      state: if @is_down { "down" } else { "up" },
+    },
     predicted_ms: @number(:predicted_ms),
   }
 }
@@ -90,6 +95,32 @@ test "lookups match the model, for random rules, searches and page sizes, while 
 
     expect 200 < total < 1000  // Of 1200, so plenty were found and plenty were left out.
     expect reordered >= 3
+  })
+}
+
+test "lookups match the model in each state, when some endpoints are down" {
+  set_time_limit(2m)
+  with_server(settings: ["ROUND_SECONDS=30"], () => {
+    var rng = random.new(11), paged = Set<model.Asked>()
+    var (agents, cy, sites) = set_up_fleet(edit rng)
+    model.add_leases(edit rng, agents, edit sites)
+    for _ in 0..10 {
+      (from, limit) = (model.any_spot(edit rng), 1 + rng.below(5))
+      finish_round()
+      model.follow_round(edit sites, agents)
+      ranked = model.ranked(sites, from)
+      rule = model.any_condition(edit rng, ranked, model.rule_fields(), 2)
+      search = model.any_condition(edit rng, ranked, Field.all, 2)
+      set_rule(rule.text)
+
+      for asked in model.Asked.all {
+        wanted = passing(ranked, rule, search).filter(site => asked.has(site))
+        path = model.lookup_path(search.text, from, limit) + asked.query
+        expect_pages(cy, path, limit, wanted, () => paged.add(asked))
+      }
+    }
+
+    expect paged == Set.of(model.Asked.all)
   })
 }
 

@@ -24,7 +24,13 @@ pub table Field | kind: Kind | is_label: Bool | is_for_rules: Bool {
 }
 
 // A label that it doesn't have is missing from `values`.
-pub data Site { id: Int, agent_id: Int, position: Vector, values: Map<Field, Value> }
+pub data Site {
+  id: Int,
+  agent_id: Int,
+  position: Vector,
+  values: Map<Field, Value>,
+  is_down: Bool = false,
+}
 
 // Sites begin on a small grid, so that many are tied.
 pub fn any_spot(edit rng: Rng) -> Vector {
@@ -97,6 +103,32 @@ pub fn add_springs(edit rng: Rng, agents: [TestClient], sites: [Site], count: Si
     times = List.filled_by(1 + rng.below(3), _ => (to.id, rng.float() * 8.0))
     expect report(agents[from.agent_id - 1], from.id, times).int_at("recorded") == times.size
   }
+}
+
+// Gives a third of the sites a lease that has run out, and another third one that hasn't.
+pub fn add_leases(edit rng: Rng, agents: [TestClient], edit sites: List<Site>) {
+  for edit site in sites {
+    ttl_seconds = [1, 86_400].get(rng.below(3)) else continue
+    site.is_down = ttl_seconds == 1
+    (agent, path) = (agents[site.agent_id - 1], "/endpoints/{site.id}")
+    shown = agent.get(path)
+    same = "\"address\":{shown.json_at("address")},\"labels\":{shown.json_at("labels")}"
+    expect agent.put(path, "\{{same},\"ttl_seconds\":{ttl_seconds}}").status() == 204
+  }
+
+  scenarios.wait(1s)
+}
+
+// Each is how a query asks, and then whether it's given those that are up and those that are down.
+pub table Asked | query: Str    | has_up: Bool | has_down: Bool {
+  unsaid        | ""            | true         | false
+  up            | "&state=up"   | true         | false
+  down          | "&state=down" | false        | true
+  either        | "&state=any"  | true         | true
+}
+
+pub fn Asked.has(self, site: Site) -> Bool {
+  if site.is_down { @has_down } else { @has_up }
 }
 
 data Placed is json.Json { id: Int, position: Vector, samples: Int }

@@ -17,7 +17,7 @@ fn send(client: TestClient, method: Str, target: Str, body: Str) -> Reply {
 // Each has its method, its path with all of the parameters that it takes, and its body. They all
 // succeed in this order.
 const requests: [(Str, Str, Str)] = [
-  ("GET", "/lookup?x=0&y=0&z=0&search=true&limit=1&after=", ""),
+  ("GET", "/lookup?x=0&y=0&z=0&search=true&state=up&limit=1&after=", ""),
   ("GET", "/labels?limit=1&after=", ""),
   ("PUT", "/labels/canary?", `{"kind":"bool"}`),
   ("GET", "/endpoints?limit=1&after=", ""),
@@ -46,7 +46,7 @@ test "every route refuses a parameter that it doesn't take, even one that anothe
         operator()
       }
 
-      for name in ["search", "x", "limit", "after", "to", "dry_run"] {
+      for name in ["search", "state", "x", "limit", "after", "to", "dry_run"] {
         if target.contains("{name}=") { continue }
         refused = send(client, method, "{target}&{name}=1", body)
         expect refused.status() == 400 and refused.text_at("code") == "unknown_parameter"
