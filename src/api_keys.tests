@@ -100,7 +100,7 @@ test "each way to cut a key off works at once, without changing any row that the
         expect operator().delete("/keys/1").status() == 204
         expect search(ann, "").status() == 401 and ann.get("/labels").status() == 401
         expect names(search(bo, "")) == "b" and names(search(operator(), "")) == "b"
-        expect report(bo, b, [(a, 5.0)]).body == `{"recorded":0,"unknown":[1]}`
+        expect report(bo, b, [(a, 5.0)]).body == `{"recorded":0,"unknown":[1],"down":[]}`
 
         // Nothing brings it back.
         expect operator().get("/keys").int_at("items.size") == 1

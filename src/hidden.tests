@@ -84,7 +84,8 @@ fn replies(seed: Int, agent: TestClient, own: Int, sites: [Site], cursors: [Text
   for _ in 0..10 {
     from = model.any_spot(edit rng)
     filter = model.any_condition(edit rng, model.ranked(sites, from), Field.all, rng.below(3))
-    all.append(every_page(agent, model.lookup_path(filter.text, from, 1 + rng.below(3))))
+    path = model.lookup_path(filter.text, from, 1 + rng.below(3))
+    for asked in model.Asked.all { all.append(every_page(agent, path + asked.query)) }
   }
 
   all.map(reply => "{reply.status()} {reply.body}")
@@ -93,12 +94,13 @@ fn replies(seed: Int, agent: TestClient, own: Int, sites: [Site], cursors: [Text
 test "no page, receipt or refusal changes when the hidden endpoints are deleted" {
   set_time_limit(2m)
   with_server(settings: ["ROUND_SECONDS=3600"], () => {
-    seed = each(0..4)
+    (seed, has_leases) = (each(0..4), each(false, true))
     var rng = random.new(seed)
     expect scenarios.becomes_true(1m, () => scene.latest_round() == 1)
     agents = [add_key("ann", "agent"), add_key("bo", "agent")]
-    sites = model.add_sites(edit rng, agents, 12)
+    var sites = model.add_sites(edit rng, agents, 12)
     model.add_springs(edit rng, agents, sites, 8)
+    if has_leases { model.add_leases(edit rng, agents, edit sites) }
     scenarios.move_clock(1h)
     expect scenarios.becomes_true(1m, () => scene.latest_round() == 2)
 
@@ -148,12 +150,24 @@ test "a peer that's now hidden frees its place in the quota, as one that's delet
 
     // Its samples are kept until a report that's accepted needs their place.
     kept = count_springs()
-    expect report(ann, 1, [(3, 5.0), (2, 5.0)]).body == `{"recorded":1,"unknown":[2]}`
+    expect report(ann, 1, [(3, 5.0), (2, 5.0)]).body == `{"recorded":1,"unknown":[2],"down":[]}`
     expect report(ann, 1, [(1002, 5.0), (1003, 5.0)]).text_at("code") == "quota"
     expect count_springs() == kept
 
-    expect report(ann, 1, [(1002, 5.0)]).body == `{"recorded":1,"unknown":[]}`
+    expect report(ann, 1, [(1002, 5.0)]).body == `{"recorded":1,"unknown":[],"down":[]}`
     expect report(ann, 1, [(1003, 5.0)]).text_at("code") == "quota"
+    expect count_springs() == 1000
+  })
+}
+
+test "a peer that's down keeps its place in the quota, and a time to one doesn't need a place" {
+  with_server(inserts: [at_peer_quota], () => {
+    (ann, bo) = (holder_of_key("ann", 1), holder_of_key("bo", 2))
+    for id in [2, 1003] { _ = scene.describe(bo, id, `"ttl_seconds":1`) }
+    scenarios.wait(2s)
+    expect report(ann, 1, [(1002, 5.0)]).text_at("code") == "quota"
+    expect report(ann, 1, [(1003, 5.0), (2, 5.0), (3, 5.0)]).body
+      == `{"recorded":1,"unknown":[],"down":[1003,2]}`
     expect count_springs() == 1000
   })
 }

@@ -1,13 +1,14 @@
 // An agent reports the round-trip times that one of its endpoints measured to others.
 import error
 import json { Json }
-import sql
+import sql { Row }
 import server/db { Tx }
 import server/http
 import server/row
 import server/verbs { Verbs }
 import ./access { Agent, Endpoints, Springs }
 import ./labels
+import ./leases { State }
 import ./springs { Latency, Spring }
 
 pub fn add_routes(edit router: http.Router<Text>) {
@@ -23,8 +24,11 @@ type Samples = List<Sample> where it.size <= 1000
 data Report is Json { samples: Samples }
 
 // A peer may be removed at any time, and that shouldn't lose the rest of a report. So `unknown`
-// lists those that don't exist or are hidden, whose samples weren't recorded.
-data Receipt is Json { recorded: Int, unknown: List<Int> }
+// lists those that don't exist or are hidden, whose samples weren't recorded. Nor were those to
+// the peers in `down`, which are probably timeouts.
+data Receipt is Json { recorded: Int, unknown: List<Int>, down: List<Int> }
+
+data Peer is Row { id: Int, state: State }
 
 fn report(agent: Agent, edit tx: Tx, id: Int, new: Report) -> Receipt {
   own = agent.springs_from(edit tx, id)
@@ -32,22 +36,29 @@ fn report(agent: Agent, edit tx: Tx, id: Int, new: Report) -> Receipt {
   error.check(not peers.has(id), "An endpoint can't report a time to itself.")
 
   visible = agent.viewer.endpoints(labels.declared(edit tx))
-  found = Set.of(tx.all<Int>("select id from {visible} where id = any({peers})"))
-  samples = new.samples.filter(sample => found.has(sample.to))
+  found = tx.all<Peer>("select id, state from {leases.of(visible)} where id = any({peers})")
+  up = Set.of(found.filter(peer => peer.state == :up).map(peer => peer.id))
+  down = Set.of(found.filter(peer => peer.state == :down).map(peer => peer.id))
+  samples = new.samples.filter(sample => up.has(sample.to))
 
-  before = tx.all<Spring>("select * from {own} where to_id = any({found.keys()})")
-  make_room(edit tx, own, visible, new_peers: found.size - before.size)
+  before = tx.all<Spring>("select * from {own} where to_id = any({up.keys()})")
+  make_room(edit tx, own, visible, new_peers: up.size - before.size)
   _ = tx.insert_all(
     own,
     with_samples(before, id, samples),
     on_conflict: "(from_id, to_id) do update set rtt_ms = excluded.rtt_ms, samples = excluded.samples",
   )
 
-  Receipt { recorded: samples.size, unknown: peers.filter(peer => not found.has(peer)) }
+  Receipt {
+    recorded: samples.size,
+    unknown: peers.filter(peer => not up.has(peer) and not down.has(peer)),
+    down: peers.filter(peer => down.has(peer)),
+  }
 }
 
 // Peers that have since been hidden give up their places when those are needed. If they kept them,
-// a refusal would tell whether they still exist. A refusal undoes the delete.
+// a refusal would tell whether they still exist. A refusal undoes the delete. Peers that are down
+// are still `visible`, and keep theirs.
 fn make_room(
   edit tx: Tx,
   own: sql.Writable<Springs, sql.Everyone>,

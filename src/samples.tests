@@ -19,7 +19,7 @@ test "samples to one peer are averaged, in a report and across reports" {
     ann = add_key("ann", "agent")
     (a, b, c) = (register(ann, "a"), register(ann, "b"), register(ann, "c"))
     expect scene.report(ann, a, [(b, 10.0), (c, 5.0), (b, 20.0)]).body
-      == `{"recorded":3,"unknown":[]}`
+      == `{"recorded":3,"unknown":[],"down":[]}`
     expect scene.report(ann, a, [(b, 60.0)]).status() == 200
     expect scene.report(ann, b, [(a, 0.0)]).status() == 200
     expect scene.report(ann, c, []).int_at("recorded") == 0
@@ -37,7 +37,7 @@ test "a hidden peer is treated as one that doesn't exist" {
     (ann, bo) = (add_key("ann", "agent", rule: `name != "hidden"`), add_key("bo", "agent"))
     (a, shown, hidden) = (register(ann, "a"), register(bo, "shown"), register(bo, "hidden"))
     receipt = scene.report(ann, a, [(hidden, 1.0), (shown, 2.0), (99, 3.0)])
-    expect receipt.body == `{"recorded":1,"unknown":[3,99]}`
+    expect receipt.body == `{"recorded":1,"unknown":[3,99],"down":[]}`
     expect saved() == "1>2 2ms x1"
   })
 }
@@ -86,5 +86,25 @@ test "asking to forget one peer's samples is refused, and doesn't forget them al
     _ = scene.report(ann, a, [(b, 5.0), (c, 6.0)])
     expect ann.delete("/endpoints/{a}/samples?to={b}").status() == 400
     expect saved() == "1>2 5ms x1, 1>3 6ms x1"
+  })
+}
+
+test "times to peers that are down aren't recorded, but times from them are" {
+  with_server(() => {
+    ann = add_key("ann", "agent")
+    lease = `"ttl_seconds":2`
+    (a, b, c) = (register(ann, "a"), register(ann, "b", lease), register(ann, "c", lease))
+    _ = scene.report(ann, a, [(b, 5.0)])
+    scenarios.wait(3s)
+
+    expect scene.report(ann, a, [(c, 9.0), (99, 9.0), (b, 9.0), (c, 9.0)]).body
+      == `{"recorded":0,"unknown":[99],"down":[3,2]}`
+    expect scene.report(ann, b, [(a, 7.0), (c, 9.0)]).body
+      == `{"recorded":1,"unknown":[],"down":[3]}`
+    expect saved() == "1>2 5ms x1, 2>1 7ms x1"
+
+    _ = scene.heartbeat(ann, [b])
+    expect scene.report(ann, a, [(b, 7.0)]).body == `{"recorded":1,"unknown":[],"down":[]}`
+    expect saved() == "1>2 6ms x2, 2>1 7ms x1"
   })
 }
