@@ -1,6 +1,7 @@
 // One round of relaxation. Every force is worked out from where the endpoints were when the round
 // began, and then they all move at once.
 import sql { Row }
+import ./leases { State }
 import ./space { Position, Vector }
 import ./springs { Spring }
 
@@ -11,7 +12,7 @@ pub type Fraction = F64 where 0.0 <= it <= 1.0, "must be 0 to 1"
 pub data Settings { min_samples: Int, damping: Fraction }
 
 // An endpoint, as a round finds it.
-pub data Start is Row { id: Int, position: Position, damping: Fraction? }
+pub data Start is Row { id: Int, position: Position, damping: Fraction?, state: State = :up }
 
 // An endpoint, as a round leaves it.
 pub data Outcome is Row { endpoint_id: Int, position: Position, samples: Int }
@@ -142,7 +143,7 @@ pub fn Round.new(starts: [Start]) -> Round {
   Round { bodies, starts: proof_only(starts) }
 }
 
-// If an end was registered after the round began, the spring waits for the next one.
+// If an end was down when the round began, or was registered since, the spring waits for another.
 pub fn Round.add(edit self, spring: Spring) {
   claim identical(@starts, old @starts) and identical(@springs, old @springs + [spring])
 
@@ -156,6 +157,7 @@ pub fn Round.add(edit self, spring: Spring) {
   @springs = proof_only(@springs + [spring])
   from = @bodies.get(spring.from_id) else return
   to = @bodies.get(spring.to_id) else return
+  if from.start.state == :down or to.start.state == :down { return }
   force = spring.force(from.start.position, to.start.position)
   @bodies[spring.from_id].load.add(force, spring.samples)
   @bodies[spring.to_id].load.add(-force, spring.samples)
@@ -167,6 +169,13 @@ pub fn Round.outcomes(self, settings: Settings) -> List<Outcome> {
   // An endpoint that no spring touches has no samples, and stays exactly where it is.
   claim every i, start in @starts {
     if @springs.all(spring => spring.from_id != start.id and spring.to_id != start.id) {
+      result[i].samples == 0 and identical(result[i].position, start.position)
+    }
+  }
+
+  // The same goes for one that's down, whatever was reported from it or to it.
+  claim every i, start in @starts {
+    if start.state == :down {
       result[i].samples == 0 and identical(result[i].position, start.position)
     }
   }
@@ -225,9 +234,13 @@ spec fn Start.fraction_of_step(self, samples: Int, settings: Settings) -> F64 {
 
 spec fn start_of(id: Int, starts: [Start]) -> Start? { starts.first_where(start => start.id == id) }
 
-// How many of the spring's ends are on this endpoint. It's 0 unless the round has both ends.
+spec fn is_up(id: Int, starts: [Start]) -> Bool {
+  start_of(id, starts) is some(start) and start.state == :up
+}
+
+// How many of the spring's ends are on this endpoint. It's 0 unless the round found both ends up.
 spec fn ends_on(id: Int, starts: [Start], spring: Spring) -> Int {
-  if start_of(spring.from_id, starts) is none or start_of(spring.to_id, starts) is none { return 0 }
+  if not is_up(spring.from_id, starts) or not is_up(spring.to_id, starts) { return 0 }
   (if spring.from_id == id { 1 } else { 0 }) + (if spring.to_id == id { 1 } else { 0 })
 }
 
@@ -245,6 +258,7 @@ spec fn total_force(id: Int, starts: [Start], springs: [Spring]) -> Vector {
   var total = total_force(id, starts, springs[..springs.size - 1])
   from = start_of(last.from_id, starts) else return total
   to = start_of(last.to_id, starts) else return total
+  if from.state != :up or to.state != :up { return total }
   if last.from_id == id { total = total + last.force(from.position, to.position) }
   if last.to_id == id { total = total + -last.force(from.position, to.position) }
   total

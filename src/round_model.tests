@@ -14,7 +14,7 @@ with Keys, keys.KeyChecks = scene.server_keys()
 
 type Point = [F64; 3]
 
-data Node { id: Int, agent: Int, point: Point, damping: F64? }
+data Node { id: Int, agent: Int, point: Point, damping: F64?, is_down: Bool = false }
 
 // Every time that one endpoint has reported to another, in order.
 data Link { from: Int, to: Int, times: List<F64> }
@@ -41,8 +41,11 @@ fn Link.length(self) -> F64 {
 // The model's springs don't lean, so `slack` is the most that a microsecond's lean could change.
 data Forecast { point: Point, samples: Int, slack: F64 }
 
+fn Fleet.is_down(self, id: Int) -> Bool { @nodes.any(node => node.id == id and node.is_down) }
+
 fn Fleet.forecast(self, node: Node) -> Forecast {
-  own = @links.filter(link => link.from == node.id or link.to == node.id)
+  pulling = @links.filter(link => not @is_down(link.from) and not @is_down(link.to))
+  own = pulling.filter(link => link.from == node.id or link.to == node.id)
   samples = own.sum(link => link.times.size)
   fraction = if samples >= @min_samples { 1.0 } else { node.damping else @damping }
 
@@ -83,7 +86,9 @@ fn Fleet.add_times(edit self, edit rng: Rng, agent: TestClient, from: Int) {
   to = rng.choice(@nodes.filter(node => node.id != from).map(node => node.id)) else return
   count = if rng.chance(0.1) { 10 } else { 1 + rng.below(3) }
   times = List.filled_by(count, _ => rng.float() * 300.0)
-  expect report(agent, from, times.map(time => (to, time))).int_at("recorded") == count
+  recorded = report(agent, from, times.map(time => (to, time))).int_at("recorded")
+  expect recorded == (if @is_down(to) { 0 } else { count })
+  if @is_down(to) { return }
   match @links.find_where(link => link.from == from and link.to == to) {
     some(i) => @links[i].times.extend(times)
     none => @links.push(Link { from, to, times })
@@ -106,11 +111,20 @@ fn Fleet.change(edit self, edit rng: Rng, agents: [TestClient]) {
     }
     2 => {
       @nodes[i].damping = any_damping(edit rng)
+      @nodes[i].is_down = false
       body = "\{\"address\":\"a:80\",\"labels\":\{},{damping_member(@nodes[i].damping)}}"
       expect agent.put("/endpoints/{id}", body).status() == 204
     }
     else => @add_times(edit rng, agent, id)
   }
+}
+
+// Gives one node a lease that runs out within a second, or one that outlasts the test.
+fn Fleet.change_lease(edit self, edit rng: Rng, agents: [TestClient]) {
+  edit node = @nodes[rng.below(@nodes.size)]
+  node.is_down = not node.is_down
+  fields = "{damping_member(node.damping)},\"ttl_seconds\":{if node.is_down { 1 } else { 3600 }}"
+  expect scene.describe(agents[node.agent], node.id, fields).status() == 204
 }
 
 // ## The tests
@@ -159,6 +173,25 @@ test "each saved round matches the model, as drawn fleets change" {
 
     expect latest_round() == first + 10
     expect Case.all.all(case => seen.has(case)) or min_samples <= 1
+  })
+}
+
+test "each saved round matches the model, as endpoints go down and come back" {
+  set_time_limit(2m)
+  with_server(settings: ["MIN_SAMPLES=5"], () => {
+    var rng = random.new(each(1, 2)), fleet = Fleet { min_samples: 5, damping: 0.25 }, left_out = 0
+    finish_round()
+    agents = [add_key("ann", "agent"), add_key("bo", "agent")]
+    for _ in 0..8 { fleet.add_node(edit rng, agents) }
+    for _ in 0..12 {
+      for _ in 0..5 { fleet.change(edit rng, agents) }
+      fleet.change_lease(edit rng, agents)
+      scenarios.wait(1s)
+      left_out += fleet.links.count(link => fleet.is_down(link.from) != fleet.is_down(link.to))
+      _ = fleet.check_round(agents)
+    }
+
+    expect left_out >= 20
   })
 }
 

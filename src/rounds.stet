@@ -75,7 +75,7 @@ fn load(last_round: Int) -> Round {
 
   tables = access.for_rounds()
   located = layouts.locate(tables.endpoints, last_round)
-  var round = Round(db.all<Start>("select id, x, y, z, damping from {located}"))
+  var round = Round(db.all<Start>("select id, x, y, z, damping, state from {located}"))
   db.each_batch<Spring>("select * from {tables.springs}", batch => add_batch(edit round, batch))
   round
 }

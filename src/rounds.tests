@@ -98,6 +98,60 @@ test "another agent's wild time doesn't send lookups to the far cache" {
   })
 }
 
+fn samples_of(agent: TestClient, id: Int) -> Int { agent.get("/endpoints/{id}").int_at("samples") }
+
+// Returns just after a round, with B down unless its lease is longer than a second.
+fn set_up_corner(ann: TestClient, b_ttl_seconds: Int) -> (Int, Int, Int) {
+  a = register(ann, "a")
+  b = register(ann, "b", at(100.0) + ",\"ttl_seconds\":{b_ttl_seconds}")
+  c = register(ann, "c", at(0.0, 50.0))
+  scenarios.wait(1s)
+  finish_round()
+  (a, b, c)
+}
+
+test "a round leaves out a spring that has an end down, at both ends and for damping too" {
+  with_server(() => {
+    ann = add_key("ann", "agent")
+    is_down = each(true, false)
+    (a, b, c) = set_up_corner(ann, if is_down { 1 } else { 60 })
+    _ = report(ann, b, List.filled(8, (a, 20.0)))
+    _ = report(ann, a, List.filled(4, (c, 10.0)))
+    finish_round()
+
+    counts = [a, b, c].map(id => samples_of(ann, id))
+    if is_down {
+      expect is_at(ann, a, 0.0, 2.5) and is_at(ann, b, 100.0, 0.0) and counts == [4, 0, 4]
+    } else {
+      expect is_at(ann, a, 10.0, 5.0) and is_at(ann, b, 80.0, 0.0) and counts == [12, 8, 4]
+    }
+
+    expect is_at(ann, c, 0.0, 47.5)
+  })
+}
+
+test "timeouts to a dead peer move nothing, and its springs count again once it's renewed" {
+  with_server(() => {
+    (ann, bo) = (add_key("ann", "agent"), add_key("bo", "agent", rule: `name != "b"`))
+    (a, b, c) = set_up_corner(ann, 15)
+    expect report(ann, a, List.filled(8, (b, 100.0))).int_at("recorded") == 8
+    scenarios.wait(15s)
+    expect report(ann, a, [(b, 60_000.0), (b, 60_000.0), (c, 50.0)]).body
+      == `{"recorded":1,"unknown":[],"down":[2]}`
+
+    expect report(bo, register(bo, "d", at(200.0)), [(b, 1.0)]).body
+      == `{"recorded":0,"unknown":[2],"down":[]}`
+    expect names(search(bo, "", "&state=any")) == "a c d"
+
+    finish_round()
+    expect [a, b, c].map(id => samples_of(ann, id)) == [1, 0, 1]
+    _ = scene.heartbeat(ann, [b])
+    finish_round()
+    expect [a, b, c].map(id => samples_of(ann, id)) == [9, 8, 1]
+    expect is_at(ann, a, 0.0, 0.0) and is_at(ann, b, 100.0, 0.0) and is_at(ann, c, 0.0, 50.0)
+  })
+}
+
 // Each round halves this spring's error, so the position tells how many have been applied.
 test "whatever fails, each round is applied whole and once" {
   set_time_limit(2m)
