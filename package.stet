@@ -9,4 +9,5 @@ limits src/main.stet
   only src/access may use server/tables
   only src/rounds may use src/access.for_rounds
   only src/purge may use src/access.for_purge
+  only src/removal may use src/access.for_removal
   nobody may use db.unchecked

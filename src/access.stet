@@ -108,8 +108,8 @@ Endpoints is tables.Shared {
   fixed = ["agent_id", "x", "y", "z"]
 }
 
-fn live_endpoints() -> sql.Rows<Endpoints> {
-  Endpoints.rows().read_only().where("agent_id not in (select api_key.id from {deleted_keys()})")
+fn live_endpoints() -> sql.Writable<Endpoints, sql.Everyone> {
+  Endpoints.rows().where("agent_id not in (select api_key.id from {deleted_keys()})")
 }
 
 pub fn Agent.endpoints(self) -> sql.Writable<Endpoints, sql.Everyone> {
@@ -166,7 +166,7 @@ pub data RoundTables {
 // Everyone's rows, with no caller. package.stet lets only rounds.stet call this.
 pub fn for_rounds() -> RoundTables {
   RoundTables {
-    endpoints: live_endpoints(),
+    endpoints: live_endpoints().read_only(),
     springs: Springs.rows().read_only(),
     layouts: Layouts.rows(),
     coordinates: Coordinates.rows(),
@@ -188,6 +188,9 @@ pub fn for_purge() -> PurgeTables {
   }
 }
 
+// Every agent's endpoints, with no caller. package.stet lets only removal.stet call this.
+pub fn for_removal() -> sql.Writable<Endpoints, sql.Everyone> { live_endpoints() }
+
 // ## Visibility rules
 
 data Allowed is Row { id: Int }
@@ -195,7 +198,9 @@ data Allowed is Row { id: Int }
 // Returns the endpoints that pass the viewer's rule.
 pub fn Viewer.endpoints(self, known: [Label]) -> sql.Rows<Endpoints> {
   allowed = db_query.build("endpoints", filters.everything(), [], _ => under_rule(@rule, known))
-  live_endpoints().where("id in (select allowed.id from {allowed.rows<Allowed>()} allowed)")
+  live_endpoints()
+    .read_only()
+    .where("id in (select allowed.id from {allowed.rows<Allowed>()} allowed)")
 }
 
 // Fails with a 400 that says what's wrong, if `rule` can't be applied.

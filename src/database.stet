@@ -131,5 +131,9 @@ pub Migrations is db.Schema {
       "create_heartbeat",
       "create table heartbeat (endpoint_id bigint primary key, renewed_at timestamptz not null)",
     ),
+    db.step(
+      "add_endpoint_remove_after",
+      "alter table endpoint add column remove_after_seconds integer",
+    ),
   ]
 }

@@ -11,7 +11,7 @@ import server/verbs { Verbs }
 import ./access { Agent }
 import ./labels
 import ./layouts { Located }
-import ./leases { TtlSeconds }
+import ./leases { RemoveAfterSeconds, TtlSeconds }
 import ./relaxation { Fraction }
 import ./space { Position }
 
@@ -46,21 +46,25 @@ data NewEndpoint is Json {
   damping: Fraction? = none,
   position: Position = space.zero,
   ttl_seconds: TtlSeconds? = none,
+  remove_after_seconds: RemoveAfterSeconds? = none,
 }
 
 data Registered is Json, Row { id: Int }
 
 fn register(agent: Agent, edit tx: Tx, new: NewEndpoint) -> Created<Registered> {
   labels.check_values(labels.declared(edit tx), new.labels)
+  leases.check_terms(new.ttl_seconds, new.remove_after_seconds)
   if row.required(tx.one<Int>("select count(*) from {agent.endpoints()}")) >= max_per_agent {
     fail error.conflict("A key can only have {max_per_agent} endpoints.", code: "quota")
   }
 
   added = tx.execute_one<Registered>("""
-    insert into {agent.endpoints()} (agent_id, name, address, labels, damping, x, y, z, ttl_seconds, renewed_at)
+    insert into {agent.endpoints()}
+      (agent_id, name, address, labels, damping, x, y, z, ttl_seconds, remove_after_seconds, renewed_at)
     values (
       {agent.key_id}, {new.name}, {new.address}, {json.AsText(new.labels)}, {new.damping},
-      {new.position.x}, {new.position.y}, {new.position.z}, {new.ttl_seconds}, clock_timestamp())
+      {new.position.x}, {new.position.y}, {new.position.z},
+      {new.ttl_seconds}, {new.remove_after_seconds}, clock_timestamp())
     on conflict (agent_id, name) do nothing returning id
     """)
 
@@ -75,14 +79,17 @@ data Description is Json {
   labels: labels.Values,
   damping: Fraction? = none,
   ttl_seconds: TtlSeconds? = none,
+  remove_after_seconds: RemoveAfterSeconds? = none,
 }
 
 fn describe(agent: Agent, edit tx: Tx, id: Int, new: Description) {
   labels.check_values(labels.declared(edit tx), new.labels)
+  leases.check_terms(new.ttl_seconds, new.remove_after_seconds)
   tx.must_change("""
     update {agent.endpoints()}
     set address = {new.address}, labels = {json.AsText(new.labels)}, damping = {new.damping},
-      ttl_seconds = {new.ttl_seconds}, renewed_at = clock_timestamp()
+      ttl_seconds = {new.ttl_seconds}, remove_after_seconds = {new.remove_after_seconds},
+      renewed_at = clock_timestamp()
     where id = {id}
     """)
 }

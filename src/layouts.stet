@@ -5,7 +5,7 @@ import sql { Row }
 import server/db { Tx }
 import ./access { Endpoints }
 import ./labels
-import ./leases { State, TtlSeconds }
+import ./leases { RemoveAfterSeconds, State, TtlSeconds }
 import ./relaxation { Fraction }
 import ./space { Position }
 
@@ -33,6 +33,7 @@ pub data Located is Json, Row {
   samples: Int,
   state: State,
   ttl_seconds: TtlSeconds?,
+  remove_after_seconds: RemoveAfterSeconds?,
   expires_at: Moment?,
 }
 
@@ -44,7 +45,8 @@ pub data Located is Json, Row {
 pub fn locate(endpoints: sql.Rows<Endpoints>, round: Int) -> sql.Rows<Located> {
   """
     select endpoint.id, endpoint.agent_id, endpoint.name, endpoint.address, endpoint.labels,
-      endpoint.damping, endpoint.ttl_seconds, endpoint.expires_at, endpoint.state,
+      endpoint.damping, endpoint.state, endpoint.ttl_seconds, endpoint.remove_after_seconds,
+      endpoint.expires_at,
       coalesce(moved.x, endpoint.x) as x,
       coalesce(moved.y, endpoint.y) as y,
       coalesce(moved.z, endpoint.z) as z,

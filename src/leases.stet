@@ -1,5 +1,6 @@
 // An endpoint that has a lease is up until its `expires_at`, and down from then on. The state isn't
 // stored. Each statement works it out by the database's clock, so all copies agree on it at once.
+import error
 import json { Json }
 import sql { Row }
 import ./access { Endpoints }
@@ -8,6 +9,14 @@ import ./relaxation { Fraction }
 import ./space { Position }
 
 pub type TtlSeconds = Int where 1 <= it <= 86_400
+pub type RemoveAfterSeconds = Int where 1 <= it <= 2_592_000
+
+// An endpoint with no lease is never down, so its removal would never come.
+pub fn check_terms(ttl_seconds: TtlSeconds?, remove_after_seconds: RemoveAfterSeconds?) {
+  if remove_after_seconds is not none and ttl_seconds is none {
+    fail error.with_field(error.bad_request("needs a ttl_seconds"), "remove_after_seconds")
+  }
+}
 
 pub type State = up | down
 pub State is Json
@@ -32,6 +41,7 @@ pub data Leased is Row {
   damping: Fraction?,
   placed: Position,
   ttl_seconds: TtlSeconds?,
+  remove_after_seconds: RemoveAfterSeconds?,
   expires_at: Moment?,
   state: State,
 }

@@ -14,6 +14,7 @@ import ./database
 import ./heartbeats
 import ./parameters
 import ./purge
+import ./removal
 import ./rounds
 import ./samples
 import ./lookup
@@ -30,6 +31,7 @@ fn add_routes(edit router: http.Router<Text>) {
   samples.add_routes(edit router)
   router.background(rounds.run)
   router.background(purge.run)
+  router.background(removal.run)
   router.health("/healthz", () => true)
 }
 

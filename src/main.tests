@@ -168,7 +168,9 @@ fn set_up_team(name: Str) -> Customer {
   _ = operator().put("/labels/version", `{"kind":"number"}`)
 
   // With no damping to copy, the test makes one up that it then takes for an id.
-  given = "\"damping\":0.5,\"ttl_seconds\":86400,\"labels\":\{\"region\":\"{name}\",\"version\":3.5,\"canary\":true}"
+  lease = `"ttl_seconds":86400,"remove_after_seconds":60`
+  given =
+    "\"damping\":0.5,{lease},\"labels\":\{\"region\":\"{name}\",\"version\":3.5,\"canary\":true}"
   ids = [1, 2].map(n => register(agent, "{name}-{n}", given))
   _ = agent.put("/endpoints/{ids[0]}", "\{\"address\":\"{name}:81\",{given}}")
   _ = report(agent, ids[0], [(ids[1], 0.0)])
