@@ -188,8 +188,20 @@ pub fn for_purge() -> PurgeTables {
   }
 }
 
-// Every agent's endpoints, with no caller. package.stet lets only removal.stet call this.
-pub fn for_removal() -> sql.Writable<Endpoints, sql.Everyone> { live_endpoints() }
+pub data RemovalTables {
+  endpoints: sql.Writable<Endpoints, sql.Everyone>,
+  stray_heartbeats: sql.Writable<Heartbeats, sql.Everyone>,
+}
+
+// Every agent's rows, with no caller. package.stet lets only removal.stet call this.
+pub fn for_removal() -> RemovalTables {
+  RemovalTables {
+    endpoints: live_endpoints(),
+    stray_heartbeats: Heartbeats.rows().where(
+      "not exists (select 1 from {Endpoints.rows()} where endpoint.id = heartbeat.endpoint_id)"
+    ),
+  }
+}
 
 // ## Visibility rules
 

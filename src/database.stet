@@ -126,7 +126,7 @@ pub Migrations is db.Schema {
     ).block_rollback(),
 
     // Each endpoint's last heartbeat. With a foreign key, deleting the endpoint would conflict with
-    // heartbeats (heartbeats.stet).
+    // heartbeats (heartbeats.stet), so removal.stet clears up.
     db.step(
       "create_heartbeat",
       "create table heartbeat (endpoint_id bigint primary key, renewed_at timestamptz not null)",

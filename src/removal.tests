@@ -134,3 +134,21 @@ test "a renewal that's under way saves an endpoint that's due" {
     expect saved_names() == "a" and state_of(ann, a) == "up"
   })
 }
+
+test "a deleted endpoint's heartbeat is forgotten, and no other's" {
+  with_server(() => {
+    (ann, bo) = (add_key("ann", "agent"), add_key("bo", "agent"))
+    lasting = `"ttl_seconds":600`
+    own = [
+      register(ann, "kept", lasting),
+      register(ann, "deleted", lasting),
+      register(ann, "removed", lease(1, 1)),
+    ]
+    (_, _) = (heartbeat(ann, own), heartbeat(bo, [register(bo, "purged", lasting)]))
+    expect test_db.rows("select 1 from heartbeat").size == 4
+
+    (_, _) = (ann.delete("/endpoints/{own[1]}"), scene.operator().delete("/keys/2"))
+    wait(15s)
+    expect test_db.rows("select endpoint_id from heartbeat") == [[some("1")]]
+  })
+}
