@@ -1,24 +1,12 @@
 #!/usr/bin/env python3
 """Checks that slow lookups hold up neither the other keys nor the rounds."""
 import contextlib
-import http.client
 import random
 import select
 import time
-import urllib.parse
 from concurrent.futures import ThreadPoolExecutor
 
-from service import OPERATOR, add_key, call, in_parallel, is_up, look_up, ports, running, taking_turns, wait_for
-
-# This takes Postgres many seconds.
-SLOW = " or ".join(f'address like "%{"a" * 80}{n}"' for n in range(200))
-SLOW_QUERY = urllib.parse.urlencode({"x": 0, "y": 0, "z": 0, "search": SLOW})
-
-
-def begin_slow_lookup(token):
-    connection = http.client.HTTPConnection("127.0.0.1", ports[0])
-    connection.request("GET", f"/lookup?{SLOW_QUERY}", headers={"authorization": f"Bearer {token}"})
-    return connection
+from service import OPERATOR, add_key, begin_slow_lookup, call, in_parallel, is_up, look_up, ports, running, taking_turns, wait_for
 
 
 @contextlib.contextmanager
@@ -31,7 +19,7 @@ def flood(keys, each, pause=0):
     slow = []
     try:
         for key in greedy:
-            slow += [begin_slow_lookup(key["token"]) for _ in range(each)]
+            slow += [begin_slow_lookup(key["token"], ports[0]) for _ in range(each)]
             time.sleep(pause)
         time.sleep(1)
         yield greedy
@@ -54,6 +42,7 @@ def report_and_see_it_applied(agent, ids):
 def use_every_other_route(agent, ids, greedy):
     id = call(agent, "POST", "/endpoints", {"name": "new", "address": "new:80"}, 201)["id"]
     call(agent, "PUT", f"/endpoints/{id}", {"address": "new:81", "labels": {}}, 204)
+    assert call(agent, "POST", "/heartbeats", {"endpoints": ids})["renewed"] == 1000
     report_and_see_it_applied(agent, [id, ids[0]])
     call(agent, "DELETE", f"/endpoints/{id}/samples", status=204)
     call(agent, "DELETE", f"/endpoints/{id}", status=204)
@@ -68,7 +57,7 @@ def use_every_other_route(agent, ids, greedy):
 
 with taking_turns(), running(replicas=1):
     agent, client = add_key("agent", "true"), add_key("client", "true")
-    ids = in_parallel(lambda n: call(agent, "POST", "/endpoints", {"name": str(n), "address": "a" * 1000}, 201)["id"], range(1000))
+    ids = in_parallel(lambda n: call(agent, "POST", "/endpoints", {"name": str(n), "address": "a" * 1000, "ttl_seconds": 3600}, 201)["id"], range(1000))
 
     with flood(keys=1, each=40) as [greedy]:
         assert len(look_up(client)["items"]) == 20

@@ -58,6 +58,17 @@ def look_up(token, **query):
     return call(token, "GET", "/lookup?" + urllib.parse.urlencode({"x": 0, "y": 0, "z": 0, **query}))
 
 
+# This takes Postgres many seconds.
+SLOW = " or ".join(f'address like "%{"a" * 80}{n}"' for n in range(200))
+SLOW_QUERY = urllib.parse.urlencode({"x": 0, "y": 0, "z": 0, "search": SLOW})
+
+
+def begin_slow_lookup(token, port):
+    connection = http.client.HTTPConnection("127.0.0.1", port)
+    connection.request("GET", f"/lookup?{SLOW_QUERY}", headers={"authorization": f"Bearer {token}"})
+    return connection
+
+
 @contextlib.contextmanager
 def taking_turns():
     """Scripts run side by side, so one that fills the processors and one that measures time use this."""
