@@ -37,8 +37,7 @@ pub data Located is Json, Row {
   expires_at: Moment?,
 }
 
-// The `offset` stops Postgres from testing a search on endpoints that aren't among these, where its
-// time would tell a caller what the hidden ones hold. So to find a few, narrow `endpoints`.
+// As with `leases.of`, a search is only tested on `endpoints`, so to find a few, narrow those.
 //
 // The `limit` keeps this an index lookup for each endpoint. A recent round is never in the
 // planner's statistics, so it would plan a plain join as if that round had one row.
@@ -51,7 +50,7 @@ pub fn locate(endpoints: sql.Rows<Endpoints>, round: Int) -> sql.Rows<Located> {
       coalesce(moved.y, endpoint.y) as y,
       coalesce(moved.z, endpoint.z) as z,
       coalesce(moved.samples, 0) as samples
-    from (select * from {leases.of(endpoints)} offset 0) endpoint left join lateral (
+    from {leases.of(endpoints)} endpoint left join lateral (
       select * from {access.coordinates()}
       where coordinates.round = {round} and coordinates.endpoint_id = endpoint.id limit 1
     ) moved on true

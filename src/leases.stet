@@ -50,6 +50,10 @@ pub data Leased is Row {
 //
 // `now()` is when the transaction began, which is after its request came and before its snapshot
 // was taken. So it sees every renewal that had been acknowledged by that time.
+//
+// The `offset` stops Postgres from testing a search on endpoints that aren't among these, where its
+// time would tell a caller what the hidden ones hold. So to find a few, narrow `endpoints`. The
+// lease is outside it, so that it's only worked out for the rows that need it.
 pub fn of(endpoints: sql.Rows<Endpoints>) -> sql.Rows<Leased> {
   """
     select *, case when expires_at <= now() then 'down' else 'up' end as state
@@ -59,7 +63,7 @@ pub fn of(endpoints: sql.Rows<Endpoints>) -> sql.Rows<Leased> {
           select heartbeat.renewed_at from {access.heartbeats()}
           where heartbeat.endpoint_id = endpoint.id))
       end as expires_at
-      from {endpoints}
+      from (select * from {endpoints} offset 0) endpoint
     ) endpoint
     """
 }

@@ -5,7 +5,7 @@
 import sql { Row }
 import tasks
 import server/db { Tx }
-import ./access
+import ./access { Endpoints }
 import ./leases
 
 const pause = 5s
@@ -19,28 +19,29 @@ pub fn run() {
 
 data Due is Row { id: Int }
 
-fn due() -> sql.Rows<Due> {
+fn due(among: sql.Rows<Endpoints>) -> sql.Rows<Due> {
   """
-    select id from {leases.of(access.for_removal().endpoints.read_only())}
+    select id from {leases.of(among.where("remove_after_seconds is not null"))}
     where expires_at + remove_after_seconds * interval '1 second' <= now()
     """
 }
 
 fn sweep() {
-  for batch in db.all<Int>("select id from {due()} order by id").chunks(endpoints_per_step) {
-    db.read_committed(tx => remove_unless_renewed(edit tx, batch))
+  tables = access.for_removal()
+  ids = db.all<Int>("select id from {due(tables.endpoints.read_only())} order by id")
+  for batch in ids.chunks(endpoints_per_step) {
+    db.read_committed(
+      tx => remove_unless_renewed(edit tx, tables.endpoints.where("id = any({batch})"))
+    )
   }
 
   // However an endpoint is deleted, it leaves its last heartbeat behind.
-  db.read_committed(tx => tx.execute("delete from {access.for_removal().stray_heartbeats}"))
+  db.read_committed(tx => tx.execute("delete from {tables.stray_heartbeats}"))
 }
 
 // A renewal holds its endpoint's lock until it's saved. At read committed, the delete sees all that
 // was saved before it had the locks, and a later renewal finds that the endpoint is gone.
-fn remove_unless_renewed(edit tx: Tx, ids: [Int]) {
-  endpoints = access.for_removal().endpoints
-  _ = tx.all<Int>("select id from {endpoints} where id = any({ids}) order by id for update")
-  tx.execute(
-    "delete from {endpoints} where id in (select due.id from {due()} due where due.id = any({ids}))"
-  )
+fn remove_unless_renewed(edit tx: Tx, batch: sql.Writable<Endpoints, sql.Everyone>) {
+  _ = tx.all<Int>("select id from {batch} order by id for update")
+  tx.execute("delete from {batch} where id in (select due.id from {due(batch.read_only())} due)")
 }

@@ -36,7 +36,8 @@ fn report(agent: Agent, edit tx: Tx, id: Int, new: Report) -> Receipt {
   error.check(not peers.has(id), "An endpoint can't report a time to itself.")
 
   visible = agent.viewer.endpoints(labels.declared(edit tx))
-  found = tx.all<Peer>("select id, state from {leases.of(visible)} where id = any({peers})")
+  named = visible.where("id = any({peers})")
+  found = tx.all<Peer>("select id, state from {leases.of(named)}")
   up = Set.of(found.filter(peer => peer.state == :up).map(peer => peer.id))
   down = Set.of(found.filter(peer => peer.state == :down).map(peer => peer.id))
   samples = new.samples.filter(sample => up.has(sample.to))
