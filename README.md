@@ -1,6 +1,6 @@
 # Latency Coordinate Registry
 
-An HTTP service that finds the nearest replica without pinging them all. Agents register labeled endpoints and report round-trip times. In the background, each measured latency acts as a spring in a three-dimensional space, so that distance comes to predict milliseconds. A client sends a search and its position, and gets the matching endpoints, nearest first.
+An HTTP service that finds the nearest replica without pinging them all. Agents register labeled endpoints and report round-trip times. In the background, each measured latency acts as a spring in a three-dimensional space, so that distance comes to predict milliseconds. A client sends a search and its position, and gets the matching endpoints that are up, nearest first.
 
 A spring's force is the error in its prediction, but at most 100 ms, so no endpoint moves more than 25 ms in a round. That softens bad times and doesn't remove them: a wrong one goes on pulling in every round, until later samples outweigh it or its agent withdraws it. A link that's really slow is still learned, in more rounds.
 
@@ -37,18 +37,38 @@ While it runs, make an agent's key, register two endpoints, report a time and lo
 | | `PUT /keys/:id/rule` | `rule` |
 | | `GET /keys`, `DELETE /keys/:id`, `POST /keys/:id/token` | The last replaces the key's token |
 | | `PUT /labels/:name` | `kind` (`text`, `number` or `bool`). `region`, `role` and `version` are there already |
-| Agent, for its own endpoints | `POST /endpoints` | `name`, `address`, and optionally `labels`, `damping` and `position` (`x`, `y`, `z`, by default the origin) |
-| | `PUT /endpoints/:id` | `address`, `labels`, and optionally `damping`. It replaces all three |
+| Agent, for its own endpoints | `POST /endpoints` | `name`, `address`, and optionally `labels`, `damping`, `ttl_seconds`, `remove_after_seconds` and `position` (`x`, `y`, `z`, by default the origin) |
+| | `PUT /endpoints/:id` | `address`, `labels`, and optionally `damping`, `ttl_seconds` and `remove_after_seconds`. It replaces all five, so leaving one out clears it |
+| | `POST /heartbeats` | `endpoints`, a list of up to 1,000 ids. The reply has `renewed`, a count, and `unknown`, the ids that aren't this agent's |
 | | `GET /endpoints`, `GET /endpoints/:id`, `DELETE /endpoints/:id` | |
-| | `POST /endpoints/:id/samples` | `samples`, each with `to` and `rtt_ms` |
+| | `POST /endpoints/:id/samples` | `samples`, each with `to` and `rtt_ms`. The reply has `recorded`, a count, and the peers that were left out as `unknown` or `down` |
 | | `DELETE /endpoints/:id/samples` | Forgets what this endpoint has reported |
-| Any key | `GET /lookup` | `x`, `y`, `z`, and optionally `search`, `limit` (20, at most 100) and `after` |
+| Any key | `GET /lookup` | `x`, `y`, `z`, and optionally `search`, `state` (`up`, the default, `down` or `any`), `limit` (20, at most 100) and `after` |
 | | `GET /labels` | |
 | Anyone | `GET /healthz` | |
 
-A list takes `limit` and `after`. It has `items`, and a `next` to send as `after` unless it's the last page. A lookup's later pages repeat its search and position. A lookup's items each have an `endpoint` and its `predicted_ms`. A client's own position is that of an endpoint beside it. To retry a report without counting it twice, send an `idempotency-key` header.
+A list takes `limit` and `after`. It has `items`, and a `next` to send as `after` unless it's the last page. A lookup's later pages repeat its search, state and position. A lookup's items each have an `endpoint` and its `predicted_ms`. A client's own position is that of an endpoint beside it. To retry a report without counting it twice, send an `idempotency-key` header.
 
 A **search**, or a key's visibility **rule**, can name any declared label, `id`, `agent_id`, `name` and `address`. A search can also name `samples` and `predicted_ms`. Both have `=`, `!=`, `<`, `<=`, `>`, `>=`, `in (…)`, `contains`, `starts_with`, `like`, `and`, `or`, `not`, `true` and `false`. A missing label is `null`, so it fails every comparison with a value, and passes a negated one such as `!=`. Texts compare by their bytes, but `contains`, `starts_with` and `like` ignore the case of ASCII letters.
+
+## Leases
+An endpoint with a `ttl_seconds`, from 1 to 86,400, is **up** for that long after it was last renewed, and then **down** until it's renewed again. Registering it, a PUT and a heartbeat each renew it, and its reports don't. Without a `ttl_seconds` it's always up. Wherever an endpoint is shown it has its `state`, and any `ttl_seconds`, `remove_after_seconds` and `expires_at`, which is the end of its lease in UTC.
+
+A down endpoint is at once left out of lookups on every copy, unless they ask for it by `state`. Times to it aren't recorded. It stays where it is, and its springs don't pull until it's up again.
+
+Send heartbeats about three times in each `ttl_seconds`, so that one can be lost, and keep trying when one fails:
+
+    ID=$(api $KEY /endpoints --json '{"name": "c2", "address": "10.0.0.3:6379", "ttl_seconds": 15, "remove_after_seconds": 86400}' | tr -dc 0-9)
+    while sleep 5; do
+      nc -z -w 1 10.0.0.3 6379 || continue    # Only vouch for one that's alive.
+      api $KEY /heartbeats --max-time 4 --json "{\"endpoints\": [$ID]}"
+    done
+
+An id that comes back as `unknown` has been removed, so its agent has to register the endpoint again, and gets a new id.
+
+With a `remove_after_seconds` as well, from 1 to 2,592,000, an endpoint that has been down for that long without a break is deleted within a minute, unless it's renewed first. Its samples go with it, and its name and its place in the quota come free.
+
+**A long outage can remove endpoints.** Leases run on while the registry or its database is stopped or can't be reached. If that lasts longer than what's left of an endpoint's lease plus its `remove_after_seconds`, the endpoint may be deleted within seconds of the registry coming back, before its agent's next heartbeat. So choose a `remove_after_seconds` that's longer than any outage you expect.
 
 ## Slow searches
 Each copy runs at most eleven lookups at a time, so however many keys send slow searches, other requests and the rounds still have connections. They do share the database's processors.
@@ -61,35 +81,39 @@ Those numbers are for the default `SQL_POOL`. There are (`SQL_POOL` − 2) × 4 
 
 ## What's proved and what's tested
 **Proved of a whole round,** as the job works it out from the endpoints and springs that it has read:
-- Every endpoint gets one outcome. Its count is the sum of the samples of its own springs, and its full step is a quarter of their mean force. A spring only counts if the round has both of its ends.
-- One that no spring touches stays exactly where it is.
+- Every endpoint gets one outcome. Its count is the sum of the samples of its own springs, and its full step is a quarter of their mean force. A spring only counts if the round has both of its ends, and found both up.
+- One that's down, or that no spring touches, stays exactly where it is, with no samples.
 - With fewer samples than the minimum, it takes its damping fraction of the full step, and otherwise all of it. Only the edge of the space cuts that short. It never goes further along any axis, to within 1e-9 ms of rounding.
 - None moves more than 25 ms, or more than its damping fraction of that while it has too few samples, whatever times were reported. That's to within a microsecond of rounding, for an endpoint with up to a billion springs.
 - A spring's force is as large as the error in its prediction, but at most 100 ms, to within 1e-6 ms. It never pulls together ends that are too near, or pushes apart ends that are too far, along any axis where they're over two microseconds apart.
 
-These cover a round that finishes. That it does finish, that it reads the right endpoints and every batch of springs, and that it saves what it worked out are only tested. So is the formula for a distance, which the claims share with the code.
+These cover a round that finishes. That it does finish, that it reads the right endpoints, their states and every batch of springs, and that it saves what it worked out are only tested. So is the formula for a distance, which the claims share with the code.
 
 **Proved of one more sample:** it adds one to a spring's count, and leaves its length between the old length and the sample, to within rounding. That a report gives each sample to the right spring, and saves it, is only tested.
 
 **Proved of a lookup,** up to its SQL:
-- The rows that it hands on to be ranked and shown are those that it got for the caller's own rule. The reply keeps the database's ranking, and drops nothing.
-- A later page only goes ahead if its cursor has the request's position and the digest of its search. It then asks for that cursor's round, and its own `next` keeps all three.
+- The rows that it hands on to be ranked and shown are those that it got for the caller's own rule, and the ranking is given the `state` that was asked for. The reply keeps the database's ranking, and drops nothing.
+- A later page only goes ahead if its cursor has the request's position, its `state` and the digest of its search. It then asks for that cursor's round, and its own `next` keeps all four.
 
 **Proved of the count of places for lookups:** no more are taken than there are. While at most five keys hold any, another key that asks gets one, if there are six places or more. With eleven places, any key gets one while fewer than six are taken. That each lookup asks for a place and gives it back, and how many places there are, is only tested.
 
 **Only tested:**
-- That a lookup keeps to the search and the key's rule, in the right order, since a proof can't see what SQL does. A plain model checks every page of random lookups while rounds move the endpoints, and each operator on each kind of field.
+- That a lookup keeps to the search, the `state` and the key's rule, in the right order, since a proof can't see what SQL does. A plain model checks every page of random lookups while rounds move the endpoints, and each operator on each kind of field.
+- That an endpoint is up for just its `ttl_seconds` after each kind of renewal, on both of two real copies and across restarts, and that times to a down peer aren't recorded. A heartbeat that's acknowledged is saved under simulated crashes and lost connections, and a stream of them doesn't get a PUT or a delete refused.
+- That an endpoint is removed once it's due and not before, even after an outage, and that a renewal that's under way saves it.
 - That paging neither repeats nor skips, with ties, rounds and restarts between pages.
-- That saved rounds match a plain model on drawn fleets, with mixed damping and counts on both sides of the minimum, and that endpoints settle when every pair is measured. One wild time leaves a well-measured cache first in lookups. Rounds keep to the pause that's set now. Each round is applied whole and once under simulated crashes and lost connections.
+- That saved rounds match a plain model on drawn fleets, with mixed damping, counts on both sides of the minimum and endpoints that go down and come back, and that endpoints settle when every pair is measured. One wild time leaves a well-measured cache first in lookups. Rounds keep to the pause that's set now. Each round is applied whole and once under simulated crashes and lost connections.
 - That a key is sent the same bytes whether or not the endpoints that its rule hides exist, apart from the two exceptions in NOTES.md. That's tried on every route, on drawn fleets and rules, and at the quota of peers. A script also checks that a slow search takes no longer for matching hidden endpoints.
-- That only an endpoint's agent changes it, and only the operator changes keys and labels.
+- That only an endpoint's agent changes or renews it, and only the operator changes keys and labels.
 - That every route refuses a query parameter that it doesn't have.
-- That other requests and the rounds go on while up to 700 keys flood the real server with slow searches, and a sixth key's lookup while five do. The order of waiting lookups, the limit of six for a key and the 429 are tested on a simulated clock.
+- That heartbeats, other requests and the rounds go on while up to 700 keys flood the real server with slow searches, and a sixth key's lookup while five do. The order of waiting lookups, the limit of six for a key and the 429 are tested on a simulated clock.
 - That a new rule, a new token or a delete cuts a key off while none of its rows can be changed, and that a deleted key's rows are all removed later.
 
 **Checked at run time:** the ranges of positions, latencies, fractions and steps, and that a spring has a direction. The database refuses to change or remove a label, to update a saved position, or to store a spring that's out of range or has both ends on one endpoint.
 
 test/replicas.py runs two real copies on one database, and slow/full_size.sh does so with 10,000 endpoints and 320,000 springs. At that size a lookup took about 40 ms on four cores, and a round under a second. A lookup tests its key's rule on every endpoint, and its search on those that pass, so its time grows with both. A search of 498 comparisons that all fail took about 5 s.
 
+test/heartbeats.py keeps a fleet up while twenty keys send slow searches, and slow/full_fleet.sh does so with 10,000 endpoints. Under such a flood the slowest heartbeat of 1,000 ids took about a second. When every endpoint has a lease, a lookup takes about half as long again. Removal's time grows with the springs that it deletes. One key's whole quota, 10,000 endpoints with 1,000 peers each, was gone in 32 s, so more than about twenty million springs that fall due at once would take over the minute.
+
 ## The code
-In src/, space, springs and relaxation are the arithmetic, rounds runs it, and layouts has its saved results. access says who may reach which rows, and database has the tables. api_keys, labels, endpoints, samples and lookup have the routes, turns and places say when a lookup may run, parameters lists what their queries may have, and purge clears up after deleted keys. The plain models are in model.tests and round_model.tests.
+In src/, space, springs and relaxation are the arithmetic, rounds runs it, and layouts has its saved results. access says who may reach which rows, and database has the tables. leases works out who is up. api_keys, labels, endpoints, heartbeats, samples and lookup have the routes, turns and places say when a lookup may run, parameters lists what their queries may have, removal deletes endpoints that have been down too long, and purge clears up after deleted keys. The plain models are in model.tests and round_model.tests.
