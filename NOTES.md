@@ -16,6 +16,7 @@ None.
 10. No number of slow searches holds up heartbeats, reports, rounds or the operator's changes.
 11. Unless I ask for down endpoints, a lookup never gives me one that was down the whole time from my request to its reply.
 12. While its last acknowledged renewal runs, my endpoint is never treated as down or removed.
+13. Naming an endpoint gives me the same endpoints, in the same order and with the same predictions, as sending its position would.
 
 ## Other rules
 - An endpoint's full step is a quarter of the mean force of its springs. A spring's force is the measured latency less the predicted one, but at most 100 ms in length, whether it pushes or pulls.
@@ -29,8 +30,9 @@ None.
 - An endpoint's `position` and `samples` are as of the last round.
 - Positions are within 100,000 ms of the origin on each axis, and an endpoint that's pushed further stops there. A reported time is 0 to 60,000 ms.
 - A lookup includes endpoints that are unmeasured or silent. A new one ranks where it was placed, by default the origin, and a dead one that has no lease is returned until its agent deletes it. A search can ask for `samples >= 8`, but not for recent ones.
-- Every page of a lookup uses the positions that its first page used. Those are kept for five minutes after a round replaces them. After that a page gets 410, and the client starts again.
-- A lookup's later pages use the key's rule and the endpoints' labels and states as they are now. An endpoint that's registered meanwhile ranks where it was placed. A page that's asked for from another position, for another `state`, or with a search that isn't written exactly as before, gets 400.
+- A lookup's `from` has to be an endpoint that the key's rule shows, even if it's the agent's own. A hidden one gets the same 404 as an unknown one, and so does a whole number that's negative or too large to be an id.
+- Every page of a lookup uses the positions that its first page used, including that of its `from`. Those are kept for five minutes after a round replaces them. After that a page gets 410, and the client starts again.
+- A lookup's later pages use the key's rule and the endpoints' labels and states as they are now. An endpoint that's registered meanwhile ranks where it was placed. If the `from` has been deleted or hidden meanwhile, the page gets 404. A page that's asked for from another position or endpoint, for another `state`, or with a search that isn't written exactly as before, gets 400. So does one that changes between a `from` and a position, even that endpoint's own.
 - A prediction rounds the distance on each axis to a nanosecond, so endpoints that differ by less may tie.
 - When a place for a lookup comes free, it goes to the key that has the fewest running, and then to the lookup that has waited longest.
 - Cutting a key off doesn't interrupt its lookups that are running. They keep their places until they end, which is within 30 seconds of when they came.
