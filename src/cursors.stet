@@ -75,3 +75,11 @@ test "a cursor reads back exactly, for its own position, search and state alone"
     expect decode(cursor.encode(), from, search, other) fails error.Error { status: 400, .. }
   }
 }
+
+// During a deploy, one page may come from an older copy and the next from a newer, or the reverse.
+test "a position's cursor keeps its form" {
+  written = codec.base64_url(
+    `{"round":7,"from":{"x":1.5,"y":0,"z":-2},"search_digest":"e3b0c44298fc1c149afbf4c8996fb924","state":"up","after":"a"}`
+  )
+  expect decode(written, space.Vector { x: 1.5, y: 0.0, z: -2.0 }, "", :up).encode() == written
+}

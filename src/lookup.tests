@@ -72,6 +72,17 @@ test "a bad lookup is refused" {
   })
 }
 
+test "a refusal names the coordinate that's missing or wrong" {
+  with_server(() => {
+    cy = add_key("cy", "client")
+    expect cy.get("/lookup?x=0&y=0").body == `{"error":"z: it is needed","field":"z"}`
+    expect cy.get("/lookup").body == `{"error":"x: it is needed","field":"x"}`
+    expect cy.get("/lookup?x=&y=0&z=0").body == `{"error":"x: it has to be a number","field":"x"}`
+    expect cy.get("/lookup?x=0&y=1e9&z=0").body
+      == `{"error":"y: it must be within 100000 of 0","field":"y"}`
+  })
+}
+
 test "a parameter that's misspelled or repeated is refused, and not skipped" {
   with_server(() => {
     cy = set_up_fleet()
