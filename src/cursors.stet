@@ -8,12 +8,16 @@ import sha256
 import ./leases { Wanted }
 import ./space { Position }
 
+// Where a lookup ranks from. An endpoint stands for its position in the lookup's round.
+pub type Origin = position(Position) | endpoint(Int)
+pub Origin is Json { tag = :untagged }
+
 // `after` is the last row's distance and id, as db_query writes them. A client could forge any of
 // this, but that only picks another place among the endpoints that it may see. One from before
 // there were leases has no `state`.
 pub data Cursor is Json {
   round: Int,
-  from: Position,
+  from: Origin,
   search_digest: Text,
   state: Wanted = :up,
   after: Text,
@@ -25,7 +29,7 @@ pub fn digest(search: Str) -> Text { codec.hex(sha256.sha256(search)[..16]) }
 pub fn Cursor.encode(self) -> Text { codec.base64_url(json.encode(self)) }
 
 // Reads the cursor of a client that says it's at `from`, and asks for `search` and `state`.
-pub fn decode(text: Str, from: Position, search: Str, state: Wanted) -> Cursor {
+pub fn decode(text: Str, from: Origin, search: Str, state: Wanted) -> Cursor {
   claim succeeds
     == (try_decode(text) is some(sent)
       and sent.from == from
@@ -34,11 +38,7 @@ pub fn decode(text: Str, from: Position, search: Str, state: Wanted) -> Cursor {
   claim if succeeds { identical(try_decode(text), some(result)) }
 
   cursor = try_decode(text) else fail error.bad_request("`after` isn't a page's `next`.")
-  error.check(
-    cursor.from == from,
-    "Every page of a lookup has to be from the same position.",
-    code: "position_changed",
-  )
+  if cursor.from != from { fail other_origin(cursor.from, from) }
   error.check(
     cursor.search_digest == digest(search),
     "Every page of a lookup has to have the same search.",
@@ -52,22 +52,43 @@ pub fn decode(text: Str, from: Position, search: Str, state: Wanted) -> Cursor {
   cursor
 }
 
+fn other_origin(before: Origin, now: Origin) -> error.Error {
+  if before is :position(_) and now is :position(_) {
+    error.bad_request(
+      "Every page of a lookup has to be from the same position.",
+      code: "position_changed",
+    )
+  } else {
+    error.bad_request(
+      "Every page of a lookup has to have the same `from`, or none.",
+      code: "from_changed",
+    )
+  }
+}
+
 fn try_decode(text: Str) -> Cursor? {
   json.try_decode<Cursor>(try (try codec.from_base64(text)).utf8())
 }
 
-test "a cursor reads back exactly, for its own position, search and state alone" (
+test "a cursor reads back exactly, for its own origin, search and state alone" (
   round: Int,
+  id: Int,
   search: Text,
   state: Wanted,
   after: Text,
 ) {
-  from = space.Vector { x: 0.1 + 0.2, y: -1e5, z: 5e-324 }
+  spot = space.Vector { x: 0.1 + 0.2, y: -1e5, z: 5e-324 }
+  origins: List<Origin> = [
+    :position(spot),
+    :position(space.Vector { ..spot, x: 0.3 }),
+    :endpoint(id),
+    :endpoint(id ^ 1),
+  ]
+  from = origins[each(0, 2)]
   cursor = Cursor { round, from, search_digest: digest(search), state, after }
   expect decode(cursor.encode(), from, search, state) == cursor
-  expect decode(cursor.encode(), space.Vector { ..from, x: 0.3 }, search, state) fails error.Error {
-    status: 400,
-    ..,
+  for other in origins.filter(other => other != from) {
+    expect decode(cursor.encode(), other, search, state) fails error.Error { status: 400, .. }
   }
 
   expect decode(cursor.encode(), from, search + "0", state) fails error.Error { status: 400, .. }
@@ -81,5 +102,6 @@ test "a position's cursor keeps its form" {
   written = codec.base64_url(
     `{"round":7,"from":{"x":1.5,"y":0,"z":-2},"search_digest":"e3b0c44298fc1c149afbf4c8996fb924","state":"up","after":"a"}`
   )
-  expect decode(written, space.Vector { x: 1.5, y: 0.0, z: -2.0 }, "", :up).encode() == written
+  from = Origin.position(space.Vector { x: 1.5, y: 0.0, z: -2.0 })
+  expect decode(written, from, "", :up).encode() == written
 }

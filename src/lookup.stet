@@ -1,4 +1,5 @@
-// A client sends a search and its own position, and gets the endpoints that match, nearest first.
+// A client sends a search, and either its own position or the id of an endpoint beside it. It gets
+// the endpoints that match, nearest first.
 import error
 import filters
 import json { Json }
@@ -8,7 +9,7 @@ import server/db_query
 import server/http { SignedIn }
 import server/verbs { Verbs }
 import ./access { Endpoints, Viewer }
-import ./cursors { Cursor }
+import ./cursors { Cursor, Origin }
 import ./fields
 import ./labels { Label }
 import ./layouts { Located }
@@ -26,32 +27,68 @@ type Coordinate = F64 where it.abs() <= space.reach, "must be within 100000 of 0
 type PageSize = Int where 1 <= it <= 100
 
 // parameters.stet lists these names too.
-data Lookup is http.Query {
+data Lookup {
   search: Text = "",
   state: Wanted = :up,
-  x: Coordinate,
-  y: Coordinate,
-  z: Coordinate,
+  from: Text?,
+  x: Coordinate?,
+  y: Coordinate?,
+  z: Coordinate?,
   limit: PageSize = 20,
-  after: Text? = none,
+  after: Text = "",
 }
+
+// An empty `from` or coordinate is refused, and not taken as left out.
+Lookup is http.Query { null_is_none = false }
+
+fn Lookup.origin(self) -> Origin {
+  // It's what was sent, and only one of the two was.
+  claim if succeeds {
+    match result {
+      :position(at) => @from is none and @x == some(at.x) and @y == some(at.y) and @z == some(at.z)
+      :endpoint(id) => @x is none
+        and @y is none
+        and @z is none
+        and @from is some(text)
+        and text.to_int() == some(id)
+    }
+  }
+
+  from = @from else return :position(Vector {
+    x: error.check_field("x", @x, "it is needed"),
+    y: error.check_field("y", @y, "it is needed"),
+    z: error.check_field("z", @z, "it is needed"),
+  })
+
+  if @x is not none or @y is not none or @z is not none {
+    fail bad_from("it can't be sent with x, y or z")
+  }
+
+  id = from.parse_int() catch e {
+    // A whole number that's too large for an id is an unknown one.
+    fail if e is :malformed { bad_from("it has to be a whole number") } else { error.not_found() }
+  }
+
+  :endpoint(id)
+}
+
+fn bad_from(why: error.Sentence) -> error.Error { error.with_field(error.bad_request(why), "from") }
 
 data Match is Json { endpoint: Located, predicted_ms: F64 }
 data Matches is Json { items: List<Match>, next: Text? }
 
 fn look_up_in_turn(caller: SignedIn<Text>, lookup: Lookup) -> Matches {
-  turns.run(caller.id, () => db.snapshot(tx => look_up(caller, edit tx, lookup)))
+  from = lookup.origin()
+  turns.run(caller.id, () => db.snapshot(tx => look_up(caller, edit tx, lookup, from)))
 }
 
-fn look_up(caller: SignedIn<Text>, edit tx: Tx, lookup: Lookup) -> Matches {
-  spec asked_from = Vector { x: lookup.x, y: lookup.y, z: lookup.z }
-
-  // What's ranked and what's shown both come from the caller's own rows. A proof can't see what
-  // their SQL does, so that's tested against a model.
+fn look_up(caller: SignedIn<Text>, edit tx: Tx, lookup: Lookup, from: Origin) -> Matches {
+  // What's named, what's ranked and what's shown all come from the caller's own rows. A proof can't
+  // see what their SQL does, so that's tested against a model.
   claim before layouts.locate(rows, _) {
     any Viewer.endpoints(whose, _) returned allowed {
       any access.viewer(who, _) returned own { identical(who, caller) and identical(own, whose) }
-        and (identical(allowed, rows) or any only_ranked(all, _) returned some_rows {
+        and (identical(allowed, rows) or any only(all, _) returned some_rows {
           identical(all, allowed) and identical(some_rows, rows)
         })
     }
@@ -60,7 +97,12 @@ fn look_up(caller: SignedIn<Text>, edit tx: Tx, lookup: Lookup) -> Matches {
   claim before candidates(rows, state, _, position) {
     any layouts.locate(_, _) returned located { identical(located, rows) }
       and state == lookup.state
-      and position == asked_from
+      and match from {
+        :position(sent) => position == sent
+        :endpoint(id) => any position_of(_, _, _, named) returned found {
+          named == id and position == found
+        }
+      }
   }
 
   claim before matches(_, rows, _) {
@@ -79,10 +121,10 @@ fn look_up(caller: SignedIn<Text>, edit tx: Tx, lookup: Lookup) -> Matches {
 
   // A later page has the positions of its cursor's round, and passes that round on.
   claim before layouts.locate(_, round) {
-    if lookup.after is some(after) {
-      any cursors.decode(text, position, search, state) returned cursor {
-        text == after
-          and position == asked_from
+    if not lookup.after.is_empty() {
+      any cursors.decode(text, origin, search, state) returned cursor {
+        text == lookup.after
+          and origin == from
           and search == lookup.search
           and state == lookup.state
           and cursor.round == round
@@ -93,13 +135,12 @@ fn look_up(caller: SignedIn<Text>, edit tx: Tx, lookup: Lookup) -> Matches {
   claim before Cursor.encode(next) {
     every layouts.locate(_, round) returned _ { next.round == round }
       and layouts.locate returned _
-      and next.from == asked_from
+      and next.from == from
       and next.search_digest == cursors.digest(lookup.search)
       and next.state == lookup.state
   }
 
   viewer = access.viewer(caller, edit tx)
-  from = Vector { x: lookup.x, y: lookup.y, z: lookup.z }
   search = if lookup.search.is_blank() {
     filters.everything()
   } else {
@@ -111,11 +152,16 @@ fn look_up(caller: SignedIn<Text>, edit tx: Tx, lookup: Lookup) -> Matches {
   // Only positions are as of that round. The rule, labels and states are always those of now.
   known = labels.declared(edit tx)
   allowed = viewer.endpoints(known)
-  ranked = candidates(layouts.locate(allowed, round), lookup.state, known, from)
+  position = match from {
+    :position(sent) => sent
+    :endpoint(id) => position_of(edit tx, allowed, round, id)
+  }
+
+  ranked = candidates(layouts.locate(allowed, round), lookup.state, known, position)
   query = db_query.build("candidates", search, nearest_first, _ => ranked)
   page = query.page_in<Rank>(edit tx, db.PageRequest { after, limit: lookup.limit })
 
-  shown = layouts.locate(only_ranked(allowed, page.items), round)
+  shown = layouts.locate(only(allowed, page.items.map(rank => rank.id)), round)
   search_digest = cursors.digest(lookup.search)
   Matches {
     items: matches(edit tx, shown, page.items),
@@ -126,9 +172,9 @@ fn look_up(caller: SignedIn<Text>, edit tx: Tx, lookup: Lookup) -> Matches {
 }
 
 // Returns the round whose positions to rank by, and the place in that ranking.
-fn where_to_begin(edit tx: Tx, lookup: Lookup, from: Position) -> (Int, Text?) {
-  text = lookup.after else return (layouts.latest_round(edit tx), none)
-  cursor = cursors.decode(text, from, lookup.search, lookup.state)
+fn where_to_begin(edit tx: Tx, lookup: Lookup, from: Origin) -> (Int, Text?) {
+  if lookup.after.is_empty() { return (layouts.latest_round(edit tx), none) }
+  cursor = cursors.decode(lookup.after, from, lookup.search, lookup.state)
   if not layouts.is_kept(edit tx, cursor.round) {
     fail error.new(
       410,
@@ -138,6 +184,11 @@ fn where_to_begin(edit tx: Tx, lookup: Lookup, from: Position) -> (Int, Text?) {
   }
 
   (cursor.round, cursor.after)
+}
+
+// An endpoint that the caller's rule hides gets the same 404 as one that doesn't exist.
+fn position_of(edit tx: Tx, allowed: sql.Rows<Endpoints>, round: Int, id: Int) -> Position {
+  error.found(tx.one<Position>("select x, y, z from {layouts.locate(only(allowed, [id]), round)}"))
 }
 
 const nearest_first: List<filters.Sort> = [
@@ -179,8 +230,8 @@ fn candidates(
 
 data Rank is Row { id: Int, predicted_ms: F64 }
 
-fn only_ranked(allowed: sql.Rows<Endpoints>, ranks: [Rank]) -> sql.Rows<Endpoints> {
-  allowed.where("id = any({ranks.map(rank => rank.id)})")
+fn only(allowed: sql.Rows<Endpoints>, ids: [Int]) -> sql.Rows<Endpoints> {
+  allowed.where("id = any({ids})")
 }
 
 fn matches(edit tx: Tx, shown: sql.Rows<Located>, ranks: [Rank]) -> List<Match> {

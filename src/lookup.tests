@@ -1,5 +1,6 @@
+import json
 import keys
-import server/scenarios { TestClient, anonymous, kill, move_clock, start }
+import server/scenarios { Reply, TestClient, anonymous, kill, move_clock, start }
 import server/test_db
 import ./scene { add_key, at, finish_round, names, operator, register, report, with_server }
 
@@ -281,5 +282,126 @@ test "a lease gives searches and rules no new name, so its names can be labels" 
     scenarios.wait(2s)
     expect names(scene.search(ann, filter, "&state=any")) == "labeled"
     expect names_in(add_key("cy", "client", rule: filter), "any") == "labeled"
+  })
+}
+
+// ## Starting from an endpoint
+
+// Returns an agent, and the ids of its "web" and "c1".
+fn set_up_web() -> (TestClient, Int, Int) {
+  ann = add_key("ann", "agent")
+  web = register(ann, "web", at(10.0) + `,"labels":{"role":"web"}`)
+  caches = [("c1", at(13.0, 4.0)), ("c2", at(0.0)), ("c3", at(10.0, 0.0, 12.0))].map(
+    ((name, position)) => register(ann, name, position + `,"labels":{"role":"cache"}`)
+  )
+  (ann, web, caches[0])
+}
+
+// Returns each name that a lookup found, with its prediction.
+fn predictions(reply: Reply) -> Text {
+  List
+    .filled_by(reply.int_at("items.size"), i => {
+      ms = json.decode<F64>(reply.json_at("items.{i}.predicted_ms"))
+      "{reply.text_at("items.{i}.endpoint.name")} {ms.to_fixed(2)}"
+    })
+    .join(", ")
+}
+
+test "any key that names an endpoint gets what its position would give" {
+  with_server(settings: ["ROUND_SECONDS=3600"], () => {
+    (_, web, _) = set_up_web()
+    caches = `role = "cache"`.percent_encode()
+    for caller in [add_key("cy", "client"), add_key("bo", "agent"), operator()] {
+      found = caller.get("/lookup?from={web}&search={caches}")
+      expect predictions(found) == "c1 5.00, c2 10.00, c3 12.00"
+      expect found.body == caller.get("/lookup?x=10&y=0&z=0&search={caches}").body
+    }
+
+    expect anonymous().get("/lookup?from={web}").status() == 401
+  })
+}
+
+test "the named endpoint is listed like any other, and a search measures from it" {
+  with_server(settings: ["ROUND_SECONDS=3600"], () => {
+    (_, web, _) = set_up_web()
+    cy = add_key("cy", "client")
+    expect predictions(cy.get("/lookup?from={web}")) == "web 0.00, c1 5.00, c2 10.00, c3 12.00"
+    others = `name != "web" and predicted_ms <= 10`.percent_encode()
+    expect names(cy.get("/lookup?from={web}&search={others}")) == "c1 c2"
+  })
+}
+
+test "later pages have to repeat `from`" {
+  with_server(settings: ["ROUND_SECONDS=3600"], () => {
+    (ann, web, c1) = set_up_web()
+    first = ann.get("/lookup?from={web}&limit=2")
+    next = first.text_at("next")
+    second = ann.get("/lookup?from={web}&limit=2&after={next}")
+    expect names(first) == "web c1" and names(second) == "c2 c3" and not second.contains(`"next"`)
+
+    twin = register(ann, "twin", at(10.0))
+    by_position = ann.get("/lookup?x=10&y=0&z=0&limit=2").text_at("next")
+    for query in [
+      "from={c1}&after={next}",
+      "from={twin}&after={next}",
+      "from=999999&after={next}",
+      "x=10&y=0&z=0&after={next}",
+      "from={web}&after={by_position}",
+    ] {
+      refused = ann.get("/lookup?limit=2&{query}")
+      expect refused.status() == 400 and refused.text_at("code") == "from_changed"
+    }
+  })
+}
+
+test "a lookup can start from an endpoint that's down, and doesn't renew it" {
+  with_server(settings: ["ROUND_SECONDS=3600"], () => {
+    (ann, _, _) = set_up_web()
+    id = register(ann, "old", at(0.0, 0.0, 3.0) + `,"ttl_seconds":1`)
+    scenarios.wait(2s)
+    others = "c2 3.00, web 10.44, c3 13.45, c1 13.93"
+    expect predictions(ann.get("/lookup?from={id}")) == others
+    found = ann.get("/lookup?from={id}&state=any")
+    expect predictions(found) == "old 0.00, {others}"
+    expect found.text_at("items.0.endpoint.state") == "down" and scene.state_of(ann, id) == "down"
+
+    expect ann.delete("/endpoints/{id}").status() == 204
+    expect ann.get("/lookup?from={id}").status() == 404
+  })
+}
+
+test "a `from` that's unknown, malformed or sent with a coordinate is refused" {
+  with_server(settings: ["ROUND_SECONDS=3600"], () => {
+    (ann, web, _) = set_up_web()
+    for id in ["999999", "0", "-1", "9223372036854775807", "99999999999999999999"] {
+      expect ann.get("/lookup?from={id}").status() == 404
+    }
+
+    for from in ["abc", "1.5", "", "%201", "1%00", "99999999999999999999.5", "{web}&from={web}"] {
+      refused = ann.get("/lookup?from={from}")
+      expect refused.status() == 400 and refused.text_at("field") == "from"
+    }
+
+    for more in ["x=0", "y=0", "z=0", "x=", "x=10&y=0&z=0"] {
+      expect ann.get("/lookup?from={web}&{more}").status() == 400
+    }
+
+    for query in ["", "?x=0&y=0", "?y=0&z=0", "?x=0&z=0", "?from=&x=0&y=0&z=0"] {
+      expect ann.get("/lookup{query}").status() == 400
+    }
+  })
+}
+
+test "the same request follows its endpoint as rounds move it" {
+  with_server(settings: ["ROUND_SECONDS=1"], () => {
+    ann = add_key("ann", "agent")
+    (a, b) = (register(ann, "A"), register(ann, "B", at(100.0)))
+    _ = register(ann, "C", at(-30.0))
+    expect predictions(ann.get("/lookup?from={a}")) == "A 0.00, C 30.00, B 100.00"
+
+    finish_round()
+    _ = report(ann, a, List.filled(8, (b, 20.0)))
+    for _ in 0..20 { finish_round() }
+    expect predictions(ann.get("/lookup?from={a}")) == "A 0.00, B 20.00, C 70.00"
   })
 }

@@ -177,6 +177,8 @@ fn set_up_team(name: Str) -> Customer {
   _ = scene.heartbeat(agent, ids)
   _ = agent.get("/endpoints?after={agent.get("/endpoints?limit=1").text_at("next")}")
   _ = scene.search(client, "", "&after={scene.search(client, "", "&limit=1").text_at("next")}")
+  beside = "/lookup?from={ids[0]}&search=true&state=any&limit=1"
+  _ = client.get("{beside}&after={client.get(beside).text_at("next")}")
   Customer {
     people: [agent, client],
     staff: [operator()],

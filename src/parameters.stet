@@ -7,7 +7,7 @@ import server/http
 
 fn is_taken(route: Str, name: Str) -> Bool {
   match route {
-    "GET /lookup" => name is "search" | "state" | "x" | "y" | "z" | "limit" | "after"
+    "GET /lookup" => name is "search" | "state" | "from" | "x" | "y" | "z" | "limit" | "after"
     "GET /endpoints" | "GET /keys" | "GET /labels" => name is "limit" | "after"
     else => false
   }

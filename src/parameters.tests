@@ -18,6 +18,7 @@ fn send(client: TestClient, method: Str, target: Str, body: Str) -> Reply {
 // succeed in this order.
 const requests: [(Str, Str, Str)] = [
   ("GET", "/lookup?x=0&y=0&z=0&search=true&state=up&limit=1&after=", ""),
+  ("GET", "/lookup?from=1&search=true&state=up&limit=1&after=", ""),
   ("GET", "/labels?limit=1&after=", ""),
   ("PUT", "/labels/canary?", `{"kind":"bool"}`),
   ("GET", "/endpoints?limit=1&after=", ""),
@@ -46,8 +47,9 @@ test "every route refuses a parameter that it doesn't take, even one that anothe
         operator()
       }
 
-      for name in ["search", "state", "x", "limit", "after", "to", "dry_run"] {
+      for name in ["search", "state", "from", "x", "limit", "after", "to", "dry_run"] {
         if target.contains("{name}=") { continue }
+        if target.starts_with("/lookup") and name is "from" | "x" { continue }  // It has both.
         refused = send(client, method, "{target}&{name}=1", body)
         expect refused.status() == 400 and refused.text_at("code") == "unknown_parameter"
         expect refused.text_at("field") == name
