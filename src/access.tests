@@ -55,6 +55,42 @@ test "a new rule or label applies at once, even to a lookup's next page" {
   })
 }
 
+test "a lookup can't start from an endpoint that the key's rule hides, even its own" {
+  with_server(() => {
+    set_up_regions()
+    bo = add_key("bo", "agent", rule: `region = "eu"`)
+    own = register(bo, "own")
+    expect names(bo.get("/lookup?from=4")) == "eu2 eu1"
+
+    unknown = bo.get("/lookup?from=999999")
+    for id in [1, 3, own] {
+      refused = bo.get("/lookup?from={id}")
+      expect refused.status() == 404 and refused.body == unknown.body
+      expect operator().get("/lookup?from={id}").status() == 200
+    }
+  })
+}
+
+test "a later page gets 404 once its `from` is hidden or deleted" {
+  with_server(() => {
+    set_up_regions()
+    (bo, cy) = (add_key("bo", "agent"), add_key("cy", "client", rule: `region != "moon"`))
+    id = register(bo, "beside")
+    later = "/lookup?from={id}&after={cy.get("/lookup?from={id}&limit=4").text_at("next")}"
+    expect names(cy.get(later)) == "eu2 us2"
+
+    ended = each(
+      set_rule(3, `name != "beside"`),
+      bo.put("/endpoints/{id}", `{"address":"a:80","labels":{"region":"moon"}}`),
+      bo.delete("/endpoints/{id}"),
+      operator().delete("/keys/2"),
+    )
+    expect ended.status() == 204
+    refused = cy.get(later)
+    expect refused.status() == 404 and refused.body == cy.get("/lookup?from=999999").body
+  })
+}
+
 test "a rule that can't be applied isn't saved" {
   with_server(() => {
     set_up_regions()

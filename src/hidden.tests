@@ -47,6 +47,7 @@ test "no route tells whether there are hidden endpoints" {
       _ = scene.heartbeat(ann, [own, hidden[0]])
       finish_round()
       _ = every_page(ann, model.lookup_path("", space.zero, 1))
+      for id in [own, hidden[0]] { _ = every_page(ann, model.lookup_path_from("", id, 1)) }
       _ = register(ann, "at 3")
     },
   )
@@ -65,7 +66,13 @@ const probes: [Str] = [
 ]
 
 // Makes the same requests each time, and returns all that they were sent.
-fn replies(seed: Int, agent: TestClient, own: Int, sites: [Site], cursors: [Text]) -> List<Text> {
+fn replies(
+  seed: Int,
+  agent: TestClient,
+  own: Int,
+  sites: [Site],
+  later_pages: [Text],
+) -> List<Text> {
   var rng = random.new(seed), all = List<Reply>()
   for site in sites {
     all.push(report(agent, own, [(site.id, 3.0)]))
@@ -76,10 +83,12 @@ fn replies(seed: Int, agent: TestClient, own: Int, sites: [Site], cursors: [Text
     all.push(agent.put("/endpoints/{site.id}", `{"address":"a:80","labels":{}}`))
     all.push(agent.delete("/endpoints/{site.id}/samples"))
     all.push(agent.delete("/endpoints/{site.id}"))
+    all.append(every_page(agent, model.lookup_path_from("", site.id, 4) + "&state=any"))
+    all.push(agent.get(model.lookup_path_from(probes[site.id % probes.size], site.id, 4)))
   }
 
   all.push(report(agent, own, sites.map(site => (site.id, 3.0))))
-  for cursor in cursors { all.push(search(agent, "", "&limit=1&after={cursor}")) }
+  for path in later_pages { all.push(agent.get(path)) }
   for probe in probes { all.push(search(agent, probe)) }
   for _ in 0..10 {
     from = model.any_spot(edit rng)
@@ -111,15 +120,23 @@ test "no page, receipt or refusal changes when the hidden endpoints are deleted"
     outsider = add_key("cy", "agent", rule.text)
     own = register(outsider, "own")
 
-    // A cursor that's from a key which sees more, or is forged, may be at a hidden endpoint.
-    cursors = every_page(operator(), model.lookup_path("", space.zero, 1)).filter_map(next_of)
+    // A cursor that's from a key which sees more, or is forged, may be at a hidden endpoint, or
+    // start from one.
+    by_position = model.lookup_path("", space.zero, 1)
+    var later_pages = every_page(operator(), by_position)
+      .filter_map(next_of)
+      .map(next => "{by_position}&after={next}")
+    for site in sites {
+      path = model.lookup_path_from("", site.id, 1)
+      later_pages.push("{path}&after={operator().get(path).text_at("next")}")
+    }
 
-    before = replies(seed, outsider, own, sites, cursors)
+    before = replies(seed, outsider, own, sites, later_pages)
     for site in sites.filter(site => not rule.ids.has(site.id)) {
       expect agents[site.agent_id - 1].delete("/endpoints/{site.id}").status() == 204
     }
 
-    expect replies(seed, outsider, own, sites, cursors) == before
+    expect replies(seed, outsider, own, sites, later_pages) == before
     expect before.count(reply => reply.contains(`"next"`)) >= 10
   })
 }

@@ -296,3 +296,7 @@ pub fn any_condition(edit rng: Rng, sites: [Site], fields: [Field], depth: Int) 
 pub fn lookup_path(search: Str, from: Vector, limit: Int) -> Text {
   "/lookup?x={from.x}&y={from.y}&z={from.z}&limit={limit}&search={search.percent_encode()}"
 }
+
+pub fn lookup_path_from(search: Str, id: Int, limit: Int) -> Text {
+  "/lookup?from={id}&limit={limit}&search={search.percent_encode()}"
+}
