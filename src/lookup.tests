@@ -392,6 +392,43 @@ test "a `from` that's unknown, malformed or sent with a coordinate is refused" {
   })
 }
 
+// Endpoint 1 is "a". Either that or "new" moves in the round after the first page.
+test "later pages rank from where the endpoint was for the first, until that round is gone" {
+  with_server(settings: ["MIN_SAMPLES=1"], () => {
+    ann = set_up_upheaval()
+    from = each(1, register(ann, "new", at(1.0)))
+    _ = report(ann, from, [(5, 0.0)])
+    next = ann.get("/lookup?from={from}&limit=1").text_at("next")
+    later = "/lookup?from={from}&after={next}"
+    before = ann.get(later)
+    expect predictions(before).ends_with("b 14.00, c 19.00, d 34.00, e 399.00")
+
+    finish_round()
+    kill()
+    start([])
+    expect ann.get(later).body == before.body
+    expect not predictions(ann.get("/lookup?from={from}")).contains("b 14.00")
+
+    move_clock(301s)
+    finish_round()
+    expect ann.get(later).status() == 410
+  })
+}
+
+test "an endpoint at the edge of the space, or too near to square, can be named" {
+  with_server(() => {
+    ann = add_key("ann", "agent")
+    spots = [(1e5, -1e5, 1e5), (-1e5, 1e5, -1e5), (1e-200, 5e-324, -0.0), (0.1 + 0.2, 5e-7, 1.5e-6)]
+    ids = spots.map(((x, y, z)) => register(ann, "at {x.to_fixed(1)}", at(x, y, z)))
+    for i, (x, y, z) in spots {
+      found = ann.get("/lookup?from={ids[i]}")
+      expect found.int_at("items.0.endpoint.id") == ids[i]
+        and found.json_at("items.0.predicted_ms") == "0"
+      expect found.body == ann.get("/lookup?x={x}&y={y}&z={z}").body
+    }
+  })
+}
+
 test "the same request follows its endpoint as rounds move it" {
   with_server(settings: ["ROUND_SECONDS=1"], () => {
     ann = add_key("ann", "agent")

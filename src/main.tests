@@ -124,6 +124,44 @@ test "lookups match the model in each state, when some endpoints are down" {
   })
 }
 
+test "a lookup from an endpoint matches the model of its position, while rounds move it" {
+  set_time_limit(2m)
+  with_server(settings: ["MIN_SAMPLES=4"], () => {
+    var rng = random.new(each(0..2)), hidden = 0, down = 0, moved = 0
+    var (agents, cy, sites) = set_up_fleet(edit rng)
+    model.add_leases(edit rng, agents, edit sites)
+    for _ in 0..40 {
+      finish_round()
+      model.follow_round(edit sites, agents)
+      (named, limit) = (copy sites[rng.below(20)], 1 + rng.below(5))
+      ranked = model.ranked(sites, named.position)
+      rule = model.any_condition(edit rng, ranked, model.rule_fields(), 2)
+      search = model.any_condition(edit rng, ranked, Field.all, 2)
+      asked = model.Asked.all[rng.below(model.Asked.all.size)]
+      set_rule(rule.text)
+
+      path = model.lookup_path_from(search.text, named.id, limit) + asked.query
+      if not rule.ids.has(named.id) {
+        expect cy.get(path).status() == 404
+        hidden += 1
+        continue
+      }
+
+      by_position = cy.get(model.lookup_path(search.text, named.position, limit) + asked.query)
+      expect cy.get(path).json_at("items") == by_position.json_at("items")
+
+      wanted = passing(ranked, rule, search).filter(site => asked.has(site))
+      expect_pages(cy, path, limit, wanted, () => if rng.chance(0.5) { finish_round() })
+
+      model.follow_round(edit sites, agents)
+      if sites.any(site => site.id == named.id and site.position != named.position) { moved += 1 }
+      if named.is_down { down += 1 }
+    }
+
+    expect hidden >= 3 and down >= 3 and moved >= 3
+  })
+}
+
 // In a larger filter, the other parts could hide a wrong one.
 test "each comparison of each field matches the model, in a search and in a rule" {
   set_time_limit(2m)
