@@ -42,15 +42,16 @@ data Lookup {
 Lookup is http.Query { null_is_none = false }
 
 fn Lookup.origin(self) -> Origin {
-  // It's what was sent, and only one of the two was.
+  // It's refused unless it has just an id, or just all three coordinates.
+  claim succeeds == match @from {
+    some(text) => @x is none and @y is none and @z is none and text.to_int() is not none
+    none => @x is not none and @y is not none and @z is not none
+  }
+
   claim if succeeds {
     match result {
       :position(at) => @from is none and @x == some(at.x) and @y == some(at.y) and @z == some(at.z)
-      :endpoint(id) => @x is none
-        and @y is none
-        and @z is none
-        and @from is some(text)
-        and text.to_int() == some(id)
+      :endpoint(id) => @from is some(text) and text.to_int() == some(id)
     }
   }
 
@@ -78,6 +79,10 @@ data Match is Json { endpoint: Located, predicted_ms: F64 }
 data Matches is Json { items: List<Match>, next: Text? }
 
 fn look_up_in_turn(caller: SignedIn<Text>, lookup: Lookup) -> Matches {
+  claim before look_up(_, _, asked, origin) {
+    identical(asked, lookup) and origin == lookup.origin()
+  }
+
   from = lookup.origin()
   turns.run(caller.id, () => db.snapshot(tx => look_up(caller, edit tx, lookup, from)))
 }
@@ -103,6 +108,11 @@ fn look_up(caller: SignedIn<Text>, edit tx: Tx, lookup: Lookup, from: Origin) ->
           named == id and position == found
         }
       }
+  }
+
+  // The named endpoint is found in the same round as those that are ranked and shown.
+  claim before layouts.locate(_, round) {
+    every layouts.locate(_, earlier) returned _ { earlier == round }
   }
 
   claim before matches(_, rows, _) {
@@ -188,6 +198,11 @@ fn where_to_begin(edit tx: Tx, lookup: Lookup, from: Origin) -> (Int, Text?) {
 
 // An endpoint that the caller's rule hides gets the same 404 as one that doesn't exist.
 fn position_of(edit tx: Tx, allowed: sql.Rows<Endpoints>, round: Int, id: Int) -> Position {
+  claim before only(_, ids) { ids == [id] }
+  claim if succeeds {
+    any Tx.one<Position> returned found { found == some(result) }
+  }
+
   error.found(tx.one<Position>("select x, y, z from {layouts.locate(only(allowed, [id]), round)}"))
 }
 
