@@ -9,8 +9,9 @@ import math
 import random
 import sys
 import time
+from functools import partial
 
-from service import OPERATOR, add_key, call, in_parallel, look_up, running, wait_for
+from service import OPERATOR, add_key, call, in_parallel, look_up, look_up_from, running, wait_for
 
 ENDPOINTS = int(sys.argv[1]) if len(sys.argv) > 1 else 1200
 PEERS = int(sys.argv[2]) if len(sys.argv) > 2 else 8
@@ -27,6 +28,32 @@ def register(agent, n, status=201):
     labels = {"role": "cache" if n % 2 else "db", "version": n % 5}
     body = {"name": f"site-{n}", "address": f"site-{n}:80", "labels": labels}
     return call(agent, "POST", "/endpoints", body, status)
+
+
+def position(item):
+    return tuple(item["endpoint"]["position"].values())
+
+
+def check_lookups(origin, ask, matching, origin_of):
+    with timed(f"one lookup from {origin}"):
+        ask(search="version >= 3")
+    with timed(f"the largest search from {origin}"):
+        ask(search=" or ".join(f"version = {n}" for n in range(498)), limit=100)
+
+    # Rounds move everything between the first page and the rest.
+    first = page = ask(search="version >= 1", limit=100)
+    wait_for("a move", lambda: ask(search="version >= 1", limit=100)["items"] != first["items"])
+    items = list(first["items"])
+    with timed(f"every page from {origin}"):
+        while "next" in page:
+            page = ask(search="version >= 1", limit=100, after=page["next"])
+            items += page["items"]
+
+    ranks = [(item["predicted_ms"], item["endpoint"]["id"]) for item in items]
+    assert ranks == sorted(ranks)
+    assert sorted(id for _, id in ranks) == sorted(matching)
+    for item in items:
+        assert abs(math.dist(origin_of(items), position(item)) - item["predicted_ms"]) < 1e-5
 
 
 def run():
@@ -51,25 +78,13 @@ def run():
     with timed("a round that has every report"):
         wait_for("a round", lambda: not look_up(agent, search=f"samples < {PEERS}")["items"])
 
-    with timed("one lookup"):
-        look_up(client, search="version >= 3")
-    with timed("the largest search"):
-        look_up(client, search=" or ".join(f"version = {n}" for n in range(498)), limit=100)
+    matching = [id for n, id in enumerate(ids) if n % 2 and n % 5 >= 1]
+    check_lookups("the origin", partial(look_up, client), matching, lambda _: (0, 0, 0))
 
-    # Rounds move everything between the first page and the rest.
-    first = page = look_up(client, search="version >= 1", limit=100)
-    wait_for("a move", lambda: look_up(client, search="version >= 1", limit=100)["items"] != first["items"])
-    items = list(first["items"])
-    with timed("every page"):
-        while "next" in page:
-            page = look_up(client, search="version >= 1", limit=100, after=page["next"])
-            items += page["items"]
-
-    ranks = [(item["predicted_ms"], item["endpoint"]["id"]) for item in items]
-    assert ranks == sorted(ranks)
-    assert sorted(id for _, id in ranks) == sorted(id for n, id in enumerate(ids) if n % 2 and n % 5 >= 1)
-    for item in items:
-        assert abs(math.hypot(*item["endpoint"]["position"].values()) - item["predicted_ms"]) < 1e-5
+    # Site 1 matches the search, and at 0 ms it comes first.
+    check_lookups("an endpoint", partial(look_up_from, client, ids[1]), matching, lambda items: position(items[0]))
+    assert look_up_from(client, ids[1])["items"][0]["endpoint"]["id"] == ids[1]
+    call(client, "GET", f"/lookup?from={ids[0]}", status=404)  # The client's rule hides it.
 
     with timed("deleting the agent's key"):
         call(OPERATOR, "DELETE", "/keys/1", status=204)

@@ -58,6 +58,10 @@ def look_up(token, **query):
     return call(token, "GET", "/lookup?" + urllib.parse.urlencode({"x": 0, "y": 0, "z": 0, **query}))
 
 
+def look_up_from(token, id, **query):
+    return call(token, "GET", "/lookup?" + urllib.parse.urlencode({"from": id, **query}))
+
+
 # This takes Postgres many seconds.
 SLOW = " or ".join(f'address like "%{"a" * 80}{n}"' for n in range(200))
 SLOW_QUERY = urllib.parse.urlencode({"x": 0, "y": 0, "z": 0, "search": SLOW})
