@@ -1,6 +1,6 @@
 # Latency Coordinate Registry
 
-An HTTP service that finds the nearest replica without pinging them all. Agents register labeled endpoints and report round-trip times. In the background, each measured latency acts as a spring in a three-dimensional space, so that distance comes to predict milliseconds. A client sends a search and its position, and gets the matching endpoints that are up, nearest first.
+An HTTP service that finds the nearest replica without pinging them all. Agents register labeled endpoints and report round-trip times. In the background, each measured latency acts as a spring in a three-dimensional space, so that distance comes to predict milliseconds. A client sends a search, with the id of an endpoint beside it or with a position, and gets the matching endpoints that are up, nearest first.
 
 A spring's force is the error in its prediction, but at most 100 ms, so no endpoint moves more than 25 ms in a round. That softens bad times and doesn't remove them: a wrong one goes on pulling in every round, until later samples outweigh it or its agent withdraws it. A link that's really slow is still learned, in more rounds.
 
@@ -20,15 +20,14 @@ It needs Postgres 14 or later. Any number of copies can share one database.
 | `MIN_SAMPLES` | 8 | An endpoint with fewer samples is damped |
 | `DAMPING` | 0.25 | The fraction of its full step that a damped endpoint takes, unless it has its own |
 
-While it runs, make an agent's key, register two endpoints, report a time and look one up:
+While it runs, make an agent's key, register two endpoints, report a time and look up the cache that's nearest to `web`:
 
     api() { token=$1 path=$2; shift 2; curl -s "127.0.0.1:8080$path" -H "Authorization: Bearer $token" "$@"; }
     KEY=$(api "$ADMIN_TOKEN" /keys --json '{"name": "paris", "role": "agent", "rule": "region = \"eu\""}' | cut -d '"' -f 6)
     api $KEY /endpoints --json '{"name": "web", "address": "10.0.0.1:80", "labels": {"region": "eu", "role": "web"}}'
     api $KEY /endpoints --json '{"name": "c1", "address": "10.0.0.2:6379", "labels": {"region": "eu", "role": "cache", "version": 3}}'
     api $KEY /endpoints/1/samples --json '{"samples": [{"to": 2, "rtt_ms": 12.5}]}'
-    api $KEY /endpoints/1
-    api $KEY /lookup -G -d x=0 -d y=0 -d z=0 --data-urlencode 'search=role = "cache" and version >= 3'
+    api $KEY /lookup -G -d from=1 -d limit=1 --data-urlencode 'search=role = "cache" and version >= 3'
 
 ## Routes
 | Caller | Route | Body or query |
@@ -43,11 +42,13 @@ While it runs, make an agent's key, register two endpoints, report a time and lo
 | | `GET /endpoints`, `GET /endpoints/:id`, `DELETE /endpoints/:id` | |
 | | `POST /endpoints/:id/samples` | `samples`, each with `to` and `rtt_ms`. The reply has `recorded`, a count, and the peers that were left out as `unknown` or `down` |
 | | `DELETE /endpoints/:id/samples` | Forgets what this endpoint has reported |
-| Any key | `GET /lookup` | `x`, `y`, `z`, and optionally `search`, `state` (`up`, the default, `down` or `any`), `limit` (20, at most 100) and `after` |
+| Any key | `GET /lookup` | Either `from`, an endpoint's id, or all of `x`, `y` and `z`. Optionally `search`, `state` (`up`, the default, `down` or `any`), `limit` (20, at most 100) and `after` |
 | | `GET /labels` | |
 | Anyone | `GET /healthz` | |
 
-A list takes `limit` and `after`. It has `items`, and a `next` to send as `after` unless it's the last page. A lookup's later pages repeat its search, state and position. A lookup's items each have an `endpoint` and its `predicted_ms`. A client's own position is that of an endpoint beside it. To retry a report without counting it twice, send an `idempotency-key` header.
+A list takes `limit` and `after`. It has `items`, and a `next` to send as `after` unless it's the last page. A lookup's later pages repeat its search, its state and its `from` or position. A lookup's items each have an `endpoint` and its `predicted_ms`. To retry a report without counting it twice, send an `idempotency-key` header.
+
+A lookup with **`from`** ranks and predicts from where that endpoint is now, so a client only has to keep the id of one that's beside it. It can be any endpoint that the key's rule shows, and any other id gets 404. It may be down, have no samples or fail the search, and naming it doesn't renew it. It's listed like any other, at 0 ms, unless the search leaves it out, as `id != 1` does. Later pages keep the position that it had for the first.
 
 A **search**, or a key's visibility **rule**, can name any declared label, `id`, `agent_id`, `name` and `address`. A search can also name `samples` and `predicted_ms`. Both have `=`, `!=`, `<`, `<=`, `>`, `>=`, `in (…)`, `contains`, `starts_with`, `like`, `and`, `or`, `not`, `true` and `false`. A missing label is `null`, so it fails every comparison with a value, and passes a negated one such as `!=`. Texts compare by their bytes, but `contains`, `starts_with` and `like` ignore the case of ASCII letters.
 
@@ -92,13 +93,15 @@ These cover a round that finishes. That it does finish, that it reads the right 
 **Proved of one more sample:** it adds one to a spring's count, and leaves its length between the old length and the sample, to within rounding. That a report gives each sample to the right spring, and saves it, is only tested.
 
 **Proved of a lookup,** up to its SQL:
-- The rows that it hands on to be ranked and shown are those that it got for the caller's own rule, and the ranking is given the `state` that was asked for. The reply keeps the database's ranking, and drops nothing.
-- A later page only goes ahead if its cursor has the request's position, its `state` and the digest of its search. It then asks for that cursor's round, and its own `next` keeps all four.
+- The rows that it hands on to be ranked and shown, or to find its `from` among, are those that it got for the caller's own rule, and the ranking is given the `state` that was asked for. The reply keeps the database's ranking, and drops nothing.
+- It only goes ahead with a whole number in `from` and no coordinate, or with all three coordinates and no `from`. The ranking is given the position that was sent, or else the one that the database gave for that id in the ranking's own round.
+- A later page only goes ahead if its cursor has the request's `from` or position, its `state` and the digest of its search. It then asks for that cursor's round, and its own `next` keeps all four.
 
 **Proved of the count of places for lookups:** no more are taken than there are. While at most five keys hold any, another key that asks gets one, if there are six places or more. With eleven places, any key gets one while fewer than six are taken. That each lookup asks for a place and gives it back, and how many places there are, is only tested.
 
 **Only tested:**
 - That a lookup keeps to the search, the `state` and the key's rule, in the right order, since a proof can't see what SQL does. A plain model checks every page of random lookups while rounds move the endpoints, and each operator on each kind of field.
+- That naming an endpoint gives what its position would, on every page and while rounds move it, and that a hidden one gets the same 404 as an unknown one.
 - That an endpoint is up for just its `ttl_seconds` after each kind of renewal, on both of two real copies and across restarts, and that times to a down peer aren't recorded. A heartbeat that's acknowledged is saved under simulated crashes and lost connections, and a stream of them doesn't get a PUT or a delete refused.
 - That an endpoint is removed once it's due and not before, even after an outage, and that a renewal that's under way saves it.
 - That paging neither repeats nor skips, with ties, rounds and restarts between pages.
@@ -111,7 +114,7 @@ These cover a round that finishes. That it does finish, that it reads the right 
 
 **Checked at run time:** the ranges of positions, latencies, fractions and steps, and that a spring has a direction. The database refuses to change or remove a label, to update a saved position, or to store a spring that's out of range or has both ends on one endpoint.
 
-test/replicas.py runs two real copies on one database, and slow/full_size.sh does so with 10,000 endpoints and 320,000 springs. At that size a lookup took about 40 ms on four cores, and a round under a second. A lookup tests its key's rule on every endpoint, and its search on those that pass, so its time grows with both. A search of 498 comparisons that all fail took about 5 s.
+test/replicas.py runs two real copies on one database, and slow/full_size.sh does so with 10,000 endpoints and 320,000 springs. At that size a lookup took about 40 ms on four cores, with `from` or without, and a round under a second. A lookup tests its key's rule on every endpoint, and its search on those that pass, so its time grows with both. A search of 498 comparisons that all fail took about 5 s.
 
 test/heartbeats.py keeps a fleet up while twenty keys send slow searches, and slow/full_fleet.sh does so with 10,000 endpoints. Under such a flood the slowest heartbeat of 1,000 ids took about a second. When every endpoint has a lease, a lookup takes about half as long again. Removal's time grows with the springs that it deletes. One key's whole quota, 10,000 endpoints with 1,000 peers each, was gone in 32 s, so more than about twenty million springs that fall due at once would take over the minute.
 
