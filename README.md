@@ -88,19 +88,23 @@ Those numbers are for the default `SQL_POOL`. There are (`SQL_POOL` − 2) × 4 
 - None moves more than 25 ms, or more than its damping fraction of that while it has too few samples, whatever times were reported. That's to within a microsecond of rounding, for an endpoint with up to a billion springs.
 - A spring's force is as large as the error in its prediction, but at most 100 ms, to within 1e-6 ms. It never pulls together ends that are too near, or pushes apart ends that are too far, along any axis where they're over two microseconds apart.
 
-These cover a round that finishes. That it does finish, that it reads the right endpoints, their states and every batch of springs, and that it saves what it worked out are only tested. So is the formula for a distance, which the claims share with the code.
+These cover a round that finishes. That it does finish, that it reads the right settings, endpoints, states and springs, and that it saves what it worked out are only tested. So is the formula for a distance, which the claims share with the code.
 
-**Proved of one more sample:** it adds one to a spring's count, and leaves its length between the old length and the sample, to within rounding. That a report gives each sample to the right spring, and saves it, is only tested.
+**Proved of one more sample:** it adds one to a spring's count, and leaves its length between the old length and the sample, to within rounding. How much the sample counts for is only tested. So is that a report gives it to the right spring, and saves it.
 
-**Proved of a lookup,** up to its SQL:
-- The rows that it hands on to be ranked and shown, or to find its `from` among, are those that it got for the caller's own rule, and the ranking is given the `state` that was asked for. The reply keeps the database's ranking, and drops nothing.
-- It only goes ahead with a whole number in `from` and no coordinate, or with all three coordinates and no `from`. The ranking is given the position that was sent, or else the one that the database gave for that id in the ranking's own round.
-- A later page only goes ahead if its cursor has the request's `from` or position, its `state` and the digest of its search. It then asks for that cursor's round, and its own `next` keeps all four.
+**Proved of a lookup:**
+- It's refused unless it has either a whole number in `from` or all three coordinates, and it can't mix the two.
+- It asks the database to rank from the position that was sent, or from the one that the database gave for `from`, and to keep to the `state` that was asked for.
+- It uses one round's positions throughout, and takes its `from` and its results only from the endpoints that it was given as visible to the caller.
+- A later page is refused unless it has the same `from` or position, `state` and search as its `after` records. It uses the round that's recorded there, and records all four again for the next page.
+- The reply has every endpoint of the page that the database ranked, in that order and with those predictions.
+
+**That a lookup gives the right endpoints, nearest first, is only tested.** The proofs don't cover finding the key's rule, applying the rule, the search or the `state`, the order, or that a first page uses the latest round. Nor do they cover writing and reading a `next`, telling two searches apart, or where a page begins and whether there's another.
 
 **Proved of the count of places for lookups:** no more are taken than there are. While at most five keys hold any, another key that asks gets one, if there are six places or more. With eleven places, any key gets one while fewer than six are taken. That each lookup asks for a place and gives it back, and how many places there are, is only tested.
 
 **Only tested:**
-- That a lookup keeps to the search, the `state` and the key's rule, in the right order, since a proof can't see what SQL does. A plain model checks every page of random lookups while rounds move the endpoints, and each operator on each kind of field.
+- That a lookup keeps to the search, the `state` and the key's rule, in the right order. A plain model checks every page of random lookups while rounds move the endpoints, and each operator on each kind of field.
 - That naming an endpoint gives what its position would, on every page and while rounds move it, and that a hidden one gets the same 404 as an unknown one.
 - That an endpoint is up for just its `ttl_seconds` after each kind of renewal, on both of two real copies and across restarts, and that times to a down peer aren't recorded. A heartbeat that's acknowledged is saved under simulated crashes and lost connections, and a stream of them doesn't get a PUT or a delete refused.
 - That an endpoint is removed once it's due and not before, even after an outage, and that a renewal that's under way saves it.
@@ -110,7 +114,7 @@ These cover a round that finishes. That it does finish, that it reads the right 
 - That only an endpoint's agent changes or renews it, and only the operator changes keys and labels.
 - That every route refuses a query parameter that it doesn't have.
 - That heartbeats, other requests and the rounds go on while up to 700 keys flood the real server with slow searches, and a sixth key's lookup while five do. The order of waiting lookups, the limit of six for a key and the 429 are tested on a simulated clock.
-- That a new rule, a new token or a delete cuts a key off while none of its rows can be changed, and that a deleted key's rows are all removed later.
+- That a new rule, a new token or a delete applies to a key's next request, even while none of its rows can be changed, and that a deleted key's rows are all removed later. A request that was already waiting can still use a replaced token (REVIEWS.md).
 
 **Checked at run time:** the ranges of positions, latencies, fractions and steps, and that a spring has a direction. The database refuses to change or remove a label, to update a saved position, or to store a spring that's out of range or has both ends on one endpoint.
 
