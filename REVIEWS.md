@@ -35,3 +35,33 @@ README.md or NOTES.md allows each of these. I tried them, and they could hurt a 
 - Growing from 5 endpoints to 30,000 in a minute. Lookups stayed under 0.4 s, and rounds kept going.
 
 I didn't try removal at twenty million springs.
+
+## 2027-01-07, at c278fe4
+A second review, of what the first didn't try. The code hasn't changed, so the first one's bug is still open. All of this was on four cores, with the default `SQL_POOL` and the Postgres 15 that `stet run` starts.
+
+### Bug: one client that gives up on a slow search and retries can take the registry down
+Rule 10 in NOTES.md says that no number of slow searches holds up heartbeats, reports, rounds or the operator's changes. NOTES.md also says that a lookup ends within 30 seconds, and README.md that a key runs at most six, so that other requests still have connections.
+
+1. Six agents register 10,000 endpoints each, with `region` "eu", `role` "cache", `version` 3 and `ttl_seconds` 86400. Wait a minute.
+2. A client whose rule is `true` looks up from `x=0&y=0&z=0` with the search `version = 10 or version = 11 or … or version = 507`. Alone, that takes about 23 s, and a plain lookup takes 0.2 s.
+3. It sends that from six loops for four minutes. Each loop hangs up after a second, and tries again.
+
+At most six of its searches should be running at a time, and everyone else should be served. Instead, `pg_stat_activity` showed 30 running after 30 s, about 60 after a minute, and 95 after two, when the database had no connections left and was using over 10 GB.
+
+From 128 s until the client stopped, other agents' heartbeats got 503, so a 15 s lease would have run out. So did most reports, plain lookups and the operator's `PUT /keys/:id/rule`. The log said that the rounds had waited two minutes. After the key was deleted, its searches ran on for about two minutes more.
+
+I saw the searches pile up in three runs. With 10,000, 20,000 or 30,000 endpoints, they stayed at six. I didn't try the flood between 30,000 and 60,000.
+
+### For the owner to decide
+- **A copy that dies in a round holds up the next one.** With `ROUND_SECONDS` 1 and a second copy running, there was no round for 22 s after I killed or froze the first. NOTES.md says that the next round is never more than `ROUND_SECONDS` away, which may only be meant of healthy copies. Each round was still applied whole and once, and SIGTERM left no gap.
+- **One fleet's removal delays everyone's.** 30,000 endpoints with 1,000 peers each, loaded by SQL, fell due at once. They were gone after 51 to 61 s, about as README.md warns. Another agent's one endpoint that fell due meanwhile waited until the end. Heartbeats, reports and rounds went on.
+- **A wide report can be slow under a rule with several labels.** With 10,000 endpoints, a report of 1,000 peers took 0.02 s under the rule `true`, and 0.3 to 0.9 s under one that compared two labels or more. In the first minute after the fleet grew from 4 to 10,000, it took 8 s under a rule of five terms.
+
+### Tried, with nothing wrong
+- In searches and rules, labels with names of 63 and 64 characters that begin alike, and ones named `state`, `select` or `ctid`. 17 odd numbers, such as −0, 2^53 + 1 and one of 40 digits, against exact decimals.
+- The quota of 500 labels, and 30 pages at once of 100 endpoints that each have 62 KB of labels.
+- Blank rules, odd ids, `after`s and `limit`s, and `POST /keys` repeated under an `idempotency-key`.
+- One agent sending 3,000 heartbeats of 1,000 ids, 500 registrations or 500 wide reports at once. The operator's delete and others' heartbeats and lookups took under 0.3 s.
+- 100 reports of 999 peers at once, from 20 agents on two copies. Each counted once.
+- About 2,000 short-lived endpoints being removed amid reports, PUTs and heartbeats to them. No request got a 5xx, and no rows were left over.
+- Waking a frozen copy, and cutting the database's connections in a round.
