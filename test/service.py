@@ -12,6 +12,8 @@ import urllib.parse
 from concurrent.futures import ThreadPoolExecutor
 
 OPERATOR = "the operator's token for this script"
+DATABASE_URL = os.environ["DATABASE_URL"]
+CACHE = {"region": "eu", "role": "cache", "version": 3}
 ports = []
 local = threading.local()
 
@@ -54,6 +56,21 @@ def add_key(role, rule):
     return call(OPERATOR, "POST", "/keys", {"name": role, "role": role, "rule": rule}, 201)["token"]
 
 
+def sql(statement):
+    """Returns what psql prints for a statement."""
+    return subprocess.check_output(["psql", "-XAtqc", statement, DATABASE_URL], text=True).strip()
+
+
+def add_fleet():
+    """Gives a new agent its quota of endpoints, by SQL since that's far quicker. Returns its token and their ids."""
+    key = call(OPERATOR, "POST", "/keys", {"name": "fleet", "role": "agent", "rule": "true"}, 201)
+    ids = sql(f"""
+        insert into endpoint (agent_id, name, address, labels, x, y, z, ttl_seconds)
+        select {key["id"]}, n, 'a:80', '{json.dumps(CACHE)}', 0, 0, 0, 86400 from generate_series(1, 10000) n
+        returning id""")
+    return key["token"], [int(id) for id in ids.split()]
+
+
 def look_up(token, **query):
     return call(token, "GET", "/lookup?" + urllib.parse.urlencode({"x": 0, "y": 0, "z": 0, **query}))
 
@@ -64,12 +81,12 @@ def look_up_from(token, id, **query):
 
 # This takes Postgres many seconds.
 SLOW = " or ".join(f'address like "%{"a" * 80}{n}"' for n in range(200))
-SLOW_QUERY = urllib.parse.urlencode({"x": 0, "y": 0, "z": 0, "search": SLOW})
 
 
-def begin_slow_lookup(token, port):
+def begin_slow_lookup(token, port, search=SLOW):
+    query = urllib.parse.urlencode({"x": 0, "y": 0, "z": 0, "search": search})
     connection = http.client.HTTPConnection("127.0.0.1", port)
-    connection.request("GET", f"/lookup?{SLOW_QUERY}", headers={"authorization": f"Bearer {token}"})
+    connection.request("GET", f"/lookup?{query}", headers={"authorization": f"Bearer {token}"})
     return connection
 
 

@@ -1,0 +1,61 @@
+#!/usr/bin/env python3
+"""Checks that searches whose callers have hung up don't pile up in the database.
+
+Usage: abandoned.py [SECONDS], for which a client keeps retrying. That's 10 by default.
+"""
+import sys
+import time
+from concurrent.futures import ThreadPoolExecutor
+
+from service import OPERATOR, add_fleet, add_key, begin_slow_lookup, call, look_up, ports, running, sql, taking_turns, wait_for
+
+SECONDS = int(sys.argv[1]) if len(sys.argv) > 1 else 10
+LONG = " or ".join(f"version = {n}" for n in range(10, 508))
+
+
+def searches_running():
+    return int(sql("""
+        select count(*) from pg_stat_activity
+        where datname = current_database() and backend_type = 'client backend' and pid <> pg_backend_pid()
+          and state = 'active' and query like '%predicted_ms%'"""))
+
+
+def keep_giving_up(token, search, until):
+    while time.monotonic() < until:
+        connection = begin_slow_lookup(token, ports[0], search)
+        time.sleep(1)
+        connection.close()
+
+
+def check_retries(tokens, search, seconds, most):
+    """Sends the search from six loops for each token, while others use the server."""
+    until, counts = time.monotonic() + seconds, []
+    with ThreadPoolExecutor(6 * len(tokens)) as pool:
+        loops = [pool.submit(keep_giving_up, token, search, until) for token in tokens * 6]
+        while time.monotonic() < until:
+            counts.append(searches_running())
+            assert call(agent, "POST", "/heartbeats", {"endpoints": ids[:1000]})["renewed"] == 1000
+            assert call(agent, "POST", f"/endpoints/{ids[0]}/samples", {"samples": [{"to": ids[1], "rtt_ms": 5}]})["recorded"] == 1
+            call(OPERATOR, "PUT", "/keys/1/rule", {"rule": "true"}, 204)
+            if len(tokens) <= 5:
+                assert len(look_up(agent)["items"]) == 20
+        for loop in loops:
+            loop.result()
+    assert max(counts) == most, counts
+
+
+def check_that_searches_stop():
+    began = time.monotonic()
+    wait_for("the searches to stop", lambda: searches_running() == 0)
+    assert time.monotonic() - began < 30
+
+
+with taking_turns(), running(replicas=1):
+    agent, ids = [add_fleet() for _ in range(6)][-1]
+    sql("analyze endpoint")  # Postgres would do so itself within a minute.
+    client = add_key("client", "true")
+
+    first_round = sql("select max(round) from layout")
+    check_retries([client], LONG, SECONDS, most=6)
+    assert sql("select max(round) from layout") != first_round
+    check_that_searches_stop()
