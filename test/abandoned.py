@@ -7,6 +7,7 @@ import sys
 import time
 from concurrent.futures import ThreadPoolExecutor
 
+from relay import Relay
 from service import OPERATOR, add_fleet, add_key, begin_slow_lookup, call, look_up, ports, running, sql, taking_turns, wait_for
 
 SECONDS = int(sys.argv[1]) if len(sys.argv) > 1 else 10
@@ -20,18 +21,18 @@ def searches_running():
           and state = 'active' and query like '%predicted_ms%'"""))
 
 
-def keep_giving_up(token, search, until):
+def keep_giving_up(token, until):
     while time.monotonic() < until:
-        connection = begin_slow_lookup(token, ports[0], search)
+        connection = begin_slow_lookup(token, ports[0], LONG)
         time.sleep(1)
         connection.close()
 
 
-def check_retries(tokens, search, seconds, most):
+def check_retries(tokens, seconds, most):
     """Sends the search from six loops for each token, while others use the server."""
     until, counts = time.monotonic() + seconds, []
     with ThreadPoolExecutor(6 * len(tokens)) as pool:
-        loops = [pool.submit(keep_giving_up, token, search, until) for token in tokens * 6]
+        loops = [pool.submit(keep_giving_up, token, until) for token in tokens * 6]
         while time.monotonic() < until:
             counts.append(searches_running())
             assert call(agent, "POST", "/heartbeats", {"endpoints": ids[:1000]})["renewed"] == 1000
@@ -50,12 +51,19 @@ def check_that_searches_stop():
     assert time.monotonic() - began < 30
 
 
-with taking_turns(), running(replicas=1):
+relay = Relay()
+with taking_turns(), running(replicas=1, DATABASE_URL=relay.url):
     agent, ids = [add_fleet() for _ in range(6)][-1]
     sql("analyze endpoint")  # Postgres would do so itself within a minute.
     client = add_key("client", "true")
 
     first_round = sql("select max(round) from layout")
-    check_retries([client], LONG, SECONDS, most=6)
+    check_retries([client], SECONDS, most=6)
     assert sql("select max(round) from layout") != first_round
     check_that_searches_stop()
+
+    # Whatever keeps the database from stopping a search, it counts for its key and for the copy.
+    for tokens, most in [([client], 6), ([add_key("client", "true") for _ in range(15)], 11)]:
+        with relay.deaf():
+            check_retries(tokens, 8, most)
+        check_that_searches_stop()

@@ -99,10 +99,10 @@ def taking_turns():
 
 
 @contextlib.contextmanager
-def running(replicas):
+def running(replicas, **more_settings):
     """Runs that many copies on one database, and checks that they stop cleanly."""
     ports[:] = [int(os.environ["PORT"]) + n for n in range(replicas)]
-    settings = {**os.environ, "ADMIN_TOKEN": OPERATOR, "ROUND_SECONDS": "1"}
+    settings = {**os.environ, "ADMIN_TOKEN": OPERATOR, "ROUND_SECONDS": "1", **more_settings}
     with open("servers.log", "w") as log:
         servers = [subprocess.Popen([os.environ["PROGRAM"]], env={**settings, "PORT": str(port)}, stderr=log) for port in ports]
     try:
