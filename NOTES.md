@@ -13,7 +13,7 @@ None.
 7. A round is applied whole and once, however many replicas run or crash.
 8. The operator can cut a key off at once, however much it has stored and however busy it is.
 9. No time that anyone reports moves my endpoint more than 25 ms in one round, or more than its damping fraction of that while it has too few samples.
-10. No number of slow searches holds up heartbeats, reports, rounds or the operator's changes.
+10. No number of slow searches, abandoned or not, holds up heartbeats, reports, rounds or the operator's changes.
 11. Unless I ask for down endpoints, a lookup never gives me one that was down the whole time from my request to its reply.
 12. While its last acknowledged renewal runs, my endpoint is never treated as down or removed.
 13. Naming an endpoint gives me the same endpoints, in the same order and with the same predictions, as sending its position would.
@@ -35,7 +35,8 @@ None.
 - A lookup's later pages use the key's rule and the endpoints' labels and states as they are now. An endpoint that's registered meanwhile ranks where it was placed. If the `from` has been deleted or hidden meanwhile, the page gets 404. A page that's asked for from another position or endpoint, for another `state`, or with a search that isn't written exactly as before, gets 400. So does one that changes between a `from` and a position, even that endpoint's own.
 - A prediction rounds the distance on each axis to a nanosecond, so endpoints that differ by less may tie.
 - When a place for a lookup comes free, it goes to the key that has the fewest running, and then to the lookup that has waited longest.
-- Cutting a key off doesn't interrupt its lookups that are running. They keep their places until they end, which is within 30 seconds of when they came.
+- Cutting a key off doesn't interrupt its lookups that are running. They end within 30 seconds of when they came.
+- When a lookup's caller hangs up or its time runs out, the database is told to stop its search. That counts toward the limits for its key and its copy until the database says that it has stopped.
 - A request with a query parameter that its route doesn't have, or with one twice, gets 400. /healthz ignores them.
 - A key's rule applies to its own endpoints too, in lookups and as peers. Under /endpoints, an agent always reaches its own. The operator's lookups see everything.
 - A key is told nothing of a hidden endpoint, with two exceptions. A spring between a hidden endpoint and a visible one moves the visible one and counts in its `samples`. And ids come from one counter, so a gap shows that something was registered. A search is never run on a hidden endpoint, but the rule is, so a lookup's time grows with their number.

@@ -76,6 +76,8 @@ Each copy runs at most eleven lookups at a time, so however many keys send slow 
 
 A key's lookup starts at once if it has none running and one of the eleven places is free. Its further ones start only while fewer than six are running in all, so a key on a quiet server runs six at a time. The rest wait, and get 429 after 20 seconds.
 
+A search is stopped if its caller hangs up, or after 30 seconds. It counts as running until the database has stopped work on it, so retries don't pile up.
+
 While five keys send slow searches, a key with no lookup under way doesn't wait for theirs. **It takes six such keys** to fill every place, if one of them had its six running before the others came. Eleven always do.
 
 Those numbers are for the default `SQL_POOL`. There are (`SQL_POOL` − 2) × 4 / 5 places, rounded down, and five of them are kept for keys with none running. No key has more than six. Under 16 connections a key runs fewer than six, and under 10 it takes fewer than six keys to fill the places.
@@ -101,7 +103,7 @@ These cover a round that finishes. That it does finish, that it reads the right 
 
 **That a lookup gives the right endpoints, nearest first, is only tested.** The proofs don't cover finding the key's rule, applying the rule, the search or the `state`, the order, or that a first page uses the latest round. Nor do they cover writing and reading a `next`, telling two searches apart, or where a page begins and whether there's another.
 
-**Proved of the count of places for lookups:** no more are taken than there are. While at most five keys hold any, another key that asks gets one, if there are six places or more. With eleven places, any key gets one while fewer than six are taken. That each lookup asks for a place and gives it back, and how many places there are, is only tested.
+**Proved of the count of places for lookups:** no more are taken than there are, and no key has more than six. While at most five keys hold any, another key that asks gets one, if there are six places or more. With eleven places, any key gets one while fewer than six are taken. That each lookup asks for a place and keeps it for as long as its search runs, and how many places there are, is only tested.
 
 **Only tested:**
 - That a lookup keeps to the search, the `state` and the key's rule, in the right order. A plain model checks every page of random lookups while rounds move the endpoints, and each operator on each kind of field.
@@ -114,6 +116,7 @@ These cover a round that finishes. That it does finish, that it reads the right 
 - That only an endpoint's agent changes or renews it, and only the operator changes keys and labels.
 - That every route refuses a query parameter that it doesn't have.
 - That heartbeats, other requests and the rounds go on while up to 700 keys flood the real server with slow searches, and a sixth key's lookup while five do. The order of waiting lookups, the limit of six for a key and the 429 are tested on a simulated clock.
+- That Postgres runs at most six of a key's searches and eleven of a copy's while callers hang up and retry, even if it's never told to stop one. test/abandoned.py does that with 60,000 endpoints.
 - That a new rule, a new token or a delete applies to a key's next request, even while none of its rows can be changed, and that a deleted key's rows are all removed later. A request that was already waiting can still use a replaced token (REVIEWS.md).
 
 **Checked at run time:** the ranges of positions, latencies, fractions and steps, and that a spring has a direction. The database refuses to change or remove a label, to update a saved position, or to store a spring that's out of range or has both ends on one endpoint.
@@ -123,4 +126,4 @@ test/replicas.py runs two real copies on one database, and slow/full_size.sh doe
 test/heartbeats.py keeps a fleet up while twenty keys send slow searches, and slow/full_fleet.sh does so with 10,000 endpoints. Under such a flood the slowest heartbeat of 1,000 ids took about a second. When every endpoint has a lease, a lookup takes about half as long again. Removal's time grows with the springs that it deletes. One key's whole quota, 10,000 endpoints with 1,000 peers each, was gone in 32 s, so more than about twenty million springs that fall due at once would take over the minute.
 
 ## The code
-In src/, space, springs and relaxation are the arithmetic, rounds runs it, and layouts has its saved results. access says who may reach which rows, and database has the tables. leases works out who is up. api_keys, labels, endpoints, heartbeats, samples and lookup have the routes, turns and places say when a lookup may run, parameters lists what their queries may have, removal deletes endpoints that have been down too long, and purge clears up after deleted keys. The plain models are in model.tests and round_model.tests.
+In src/, space, springs and relaxation are the arithmetic, rounds runs it, and layouts has its saved results. access says who may reach which rows, and database has the tables. leases works out who is up. api_keys, labels, endpoints, heartbeats, samples and lookup have the routes, turns and places say when a lookup may run, abandoned keeps its place until its search has stopped, parameters lists what their queries may have, removal deletes endpoints that have been down too long, and purge clears up after deleted keys. The plain models are in model.tests and round_model.tests.

@@ -8,6 +8,7 @@ import server/db { Page, Tx }
 import server/db_query
 import server/http { SignedIn }
 import server/verbs { Verbs }
+import ./abandoned
 import ./access { Endpoints, Viewer }
 import ./cursors { Cursor, Origin }
 import ./fields
@@ -84,7 +85,10 @@ fn look_up_in_turn(caller: SignedIn<Text>, lookup: Lookup) -> Matches {
   }
 
   from = lookup.origin()
-  turns.run(caller.id, () => db.snapshot(tx => look_up(caller, edit tx, lookup, from)))
+  turns.run(
+    caller.id,
+    turn => abandoned.snapshot(turn, tx => look_up(caller, edit tx, lookup, from)),
+  )
 }
 
 fn look_up(caller: SignedIn<Text>, edit tx: Tx, lookup: Lookup, from: Origin) -> Matches {

@@ -8,6 +8,7 @@ import system
 import server/config
 import server/db { Db, Tx }
 import server/http
+import ./abandoned
 import ./access { Role }
 import ./api_keys
 import ./database
@@ -29,6 +30,7 @@ fn add_routes(edit router: http.Router<Text>) {
   heartbeats.add_routes(edit router)
   lookup.add_routes(edit router)
   samples.add_routes(edit router)
+  router.background(abandoned.run)
   router.background(rounds.run)
   router.background(purge.run)
   router.background(removal.run)

@@ -5,6 +5,8 @@ must only panic explicitly
 // This many places are only for a key that has no lookup running.
 const kept = 5
 
+pub const most_per_key = 6
+
 pub type Places {
   pub readonly size: Size,
   pub readonly by_key: Map<Text, Int> = Map(),
@@ -13,6 +15,8 @@ pub type Places {
   claim @taken == @by_key.values().sum() and every _, count in @by_key { count >= 1 }
   // However many keys there are, they never have more places than there are.
   claim @by_key.values().sum() <= @size
+  // However many places there are, no key has more than six.
+  claim every _, count in @by_key { count <= 6 }
   // Only so many are a key's second or later.
   claim @taken - @by_key.size <= max(@size - kept - 1, 0)
 
@@ -36,7 +40,7 @@ pub fn Places.try_take(edit self, key: Str) -> Bool {
   claim if @size >= 11 and old @by_key.values().sum() < 6 { result }
 
   limit = if @by_key.has(key) { @size - kept } else { @size }
-  if @taken >= limit { return false }
+  if @taken >= limit or @held_by(key) >= most_per_key { return false }
   @by_key[key] = @held_by(key) + 1
   @taken += 1
   true

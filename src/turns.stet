@@ -6,18 +6,18 @@ import tasks
 import server/slots
 import ./places { Places }
 
-const at_once_per_key = 6
 const longest_wait = 20s
 
-// Runs `look_up` when the key's turn comes, or fails with 429.
-pub fn run<R>(key: Str, look_up: fn() -> R fails error.Error) -> R {
+// Runs `look_up` when the key's turn comes, or fails with 429. To keep the line short, only as many
+// of a key's lookups join it as could run.
+pub fn run<R: Owned>(key: Str, look_up: fn(Ticket) -> R fails error.Error) -> R {
   deadline = Clock.monotonic() + longest_wait
-  slots.run_when_free("lookups by {key}", () => at_once_per_key, longest_wait, () => {
+  slots.run_when_free("lookups by {key}", () => places.most_per_key, longest_wait, () => {
     ticket = Turns.join(key)
     has_started = started.derive(ticket.number)
       .wait_until(deadline - Clock.monotonic(), () => Turns.is_running(ticket.number))
     if not has_started { fail busy() }
-    look_up()
+    look_up(ticket)
   }) else fail busy()
 }
 
@@ -25,20 +25,35 @@ fn busy() -> error.Error {
   error.new(429, "Too many lookups are under way.", code: "busy")
 }
 
+// ## Searches that outlive their lookups
+
+// Keeps this lookup's place taken, even once it has ended, until `free_abandoned` is given `mark`.
+pub fn Ticket.abandon(self, mark: Int) { Turns.abandon(@number, mark) }
+
+// Waits until some places are kept in that way, and returns their marks, or none at shutdown.
+pub fn wait_for_abandoned() -> List<Int>? {
+  if not left_behind.wait_until(() => not Turns.abandoned_marks().is_empty()) { return none }
+  Turns.abandoned_marks()
+}
+
+pub fn free_abandoned(marks: [Int]) { Turns.free(marks) }
+
 // ## The line that all keys share
 
-pub locked port Turns = Line { join, is_running, leave }
+pub locked port Turns = Line { join, is_running, leave, abandon, abandoned_marks, free }
 
 const started = tasks.Notify.new()
+const left_behind = tasks.Notify.new()
 
 // A lookup leaves the line however it ends, and whether or not it had started.
-unique type Ticket { number: Int } cleanup Turns.leave(number)
+pub unique type Ticket { number: Int } cleanup Turns.leave(number)
 
 type Waiter { number: Int, key: Text }
 
 pub type Line {
   places: Places,
   running: Map<Int, Text> = Map(),
+  abandoned: Map<Int, Text> = Map(),  // each one's key, by its mark
   waiting: List<Waiter> = [],
   joined: Int = 0,
 }
@@ -64,10 +79,27 @@ fn Line.is_running(self, number: Int) -> Bool { @running.has(number) }
 
 fn Line.leave(edit self, number: Int) {
   @waiting.retain(waiter => waiter.number != number)
+  if @running.swap_remove(number) is some(key) { @give_back(key) }
+}
+
+fn Line.abandon(edit self, number: Int, mark: Int) {
   if @running.swap_remove(number) is some(key) {
-    @places.give_back(key)
-    @start_waiters()
+    @abandoned[mark] = key
+    left_behind.wake_all()
   }
+}
+
+fn Line.abandoned_marks(self) -> List<Int> { @abandoned.keys() }
+
+fn Line.free(edit self, marks: [Int]) {
+  for mark in marks {
+    if @abandoned.swap_remove(mark) is some(key) { @give_back(key) }
+  }
+}
+
+fn Line.give_back(edit self, key: Str) {
+  @places.give_back(key)
+  @start_waiters()
 }
 
 // The key with the fewest running goes first, and then whoever has waited longest. If there's no

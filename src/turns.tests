@@ -11,7 +11,7 @@ data Visit { waited: Duration, ran: Bool }
 fn visit(call: Call) -> Visit {
   _ = tasks.sleep(call.at)
   sent = Clock.monotonic()
-  run("{call.key}", () => {
+  run("{call.key}", _ => {
     waited = Clock.monotonic() - sent
     _ = tasks.sleep(call.takes)
     Visit { waited, ran: true }
@@ -67,7 +67,7 @@ test "however lookups end, running or waiting, their places come back" {
     flood(8),
     call => tasks.isolated(() => {
       tasks.limit_waits(if ending is :is_canceled { 50ms } else { forever }, () => {
-        run("{call.key}", () => {
+        run("{call.key}", _ => {
           _ = tasks.sleep(1s)
           if ending is :fails_in_turn { fail error.not_found() }
           if ending is :panics { panic("a lookup has a bug") }
@@ -77,6 +77,31 @@ test "however lookups end, running or waiting, their places come back" {
   )
 
   expect visit_all(flood(6)).count(one => one.waited == 0s) == 11
+}
+
+test "an abandoned search counts for its key until it's freed, with any size of pool" {
+  with Turns = Line(each(16, 256)) {
+    for mark in 0..6 { run("1", turn => turn.abandon(mark)) }
+    expect wait_for_abandoned()?.size == 6
+    expect not visit(Call { key: 1, takes: 1s }).ran and visit(newcomer).ran
+
+    free_abandoned([0, 1])
+    expect seconds_waited(visit_all(List.filled(3, Call { key: 1, takes: 2s }))).sorted()
+      == [0, 0, 2]
+  }
+}
+
+test "abandoned searches count for the copy, and a waiting lookup starts when one is freed" {
+  for mark in 0..11 { run("{mark}", turn => turn.abandon(mark)) }
+  (waiter, _) = tasks.all(
+    () => visit(newcomer),
+    () => {
+      _ = tasks.sleep(8s)
+      free_abandoned([3])
+    },
+  )
+
+  expect waiter == Visit { waited: 7s, ran: true }
 }
 
 type DrawnKey = Int where 0 <= it < 15
