@@ -11,7 +11,7 @@ None.
 5. An endpoint with no samples doesn't move, so one that never had any stays where it was placed.
 6. Only my agent edits, renews or deletes my endpoints, or reports from them, and only the operator changes keys, rules and labels. A removal that my agent asked for with `remove_after_seconds` counts as its own delete.
 7. A round is applied whole and once, however many replicas run or crash.
-8. The operator can cut a key off at once, however much it has stored and however busy it is.
+8. The operator can cut a key off at once, however much it has stored and however busy it is. Once its token has been replaced, no request with the old one begins to read or change anything.
 9. No time that anyone reports moves my endpoint more than 25 ms in one round, or more than its damping fraction of that while it has too few samples.
 10. No number of slow searches, abandoned or not, holds up heartbeats, reports, rounds or the operator's changes.
 11. Unless I ask for down endpoints, a lookup never gives me one that was down the whole time from my request to its reply.
@@ -35,7 +35,7 @@ None.
 - A lookup's later pages use the key's rule and the endpoints' labels and states as they are now. An endpoint that's registered meanwhile ranks where it was placed. If the `from` has been deleted or hidden meanwhile, the page gets 404. A page that's asked for from another position or endpoint, for another `state`, or with a search that isn't written exactly as before, gets 400. So does one that changes between a `from` and a position, even that endpoint's own.
 - A prediction rounds the distance on each axis to a nanosecond, so endpoints that differ by less may tie.
 - When a place for a lookup comes free, it goes to the key that has the fewest running, and then to the lookup that has waited longest.
-- Cutting a key off doesn't interrupt its lookups that are running. They end within 30 seconds of when they came.
+- When a key is cut off, its requests that are still waiting for their body, their turn or a connection get 401 once that wait ends. One that's already running in the database may finish, which a lookup does within 30 seconds of when it came.
 - When a lookup's caller hangs up or its time runs out, the database is told to stop its search. That counts toward the limits for its key and its copy until the database says that it has stopped.
 - A request with a query parameter that its route doesn't have, or with one twice, gets 400. /healthz ignores them.
 - A key's rule applies to its own endpoints too, in lookups and as peers. Under /endpoints, an agent always reaches its own. The operator's lookups see everything.
@@ -46,7 +46,7 @@ None.
 - A heartbeat renews its agent's own endpoints whatever the key's rule, and lists any other id as `unknown`. Its limit of 1,000 ids counts repeats. It renews each time that it's sent, even under an `idempotency-key` that was used before, whereas a POST or a PUT that's repeated under its key renews nothing.
 - An endpoint that has been down for its `remove_after_seconds` without a break is deleted within a minute. Until then it keeps its name and its place in the quota, and a renewal still saves it.
 - Searches and rules have no name for a lease, so `state`, `ttl_seconds`, `remove_after_seconds` and `expires_at` can be ordinary labels.
-- Deleting a key deletes its endpoints, and deleting an endpoint deletes the samples from it and to it. Replacing a token keeps them. A deleted key and its endpoints are gone from every reply and later round at once, though their rows may stay in the database for some minutes.
+- Deleting a key deletes its endpoints, and deleting an endpoint deletes the samples from it and to it. Replacing a token keeps them, and the key's idempotency keys. A deleted key and its endpoints are gone from every reply and later round at once, though their rows may stay in the database for some minutes.
 - An endpoint's name is unique among its agent's, and can't change. Agents are trusted about their own labels and times.
 - The operator declares the labels, each with a kind, so a misspelled one in a rule is refused. A label can't be removed or change its kind. A value that's undeclared or of another kind gets 400. A text has up to 200 characters, and a number up to 40, with no exponent.
 - A peer that has become hidden doesn't count toward the quota of peers. When a report needs such a place, all of that endpoint's samples to hidden peers are forgotten.

@@ -117,7 +117,8 @@ These cover a round that finishes. That it does finish, that it reads the right 
 - That every route refuses a query parameter that it doesn't have.
 - That heartbeats, other requests and the rounds go on while up to 700 keys flood the real server with slow searches, and a sixth key's lookup while five do. The order of waiting lookups, the limit of six for a key and the 429 are tested on a simulated clock.
 - That Postgres runs at most six of a key's searches and eleven of a copy's while callers hang up and retry, even if it's never told to stop one. test/abandoned.py does that with 60,000 endpoints.
-- That a new rule, a new token or a delete applies to a key's next request, even while none of its rows can be changed, and that a deleted key's rows are all removed later. A request that was already waiting can still use a replaced token (REVIEWS.md).
+- That a new rule, a new token or a delete applies to a key's next request, even while none of its rows can be changed, and that a deleted key's rows are all removed later.
+- That a request that's waiting for its body, a connection or its turn when its token is replaced gets 401 and changes nothing, on every route that takes a key.
 
 **Checked at run time:** the ranges of positions, latencies, fractions and steps, and that a spring has a direction. The database refuses to change or remove a label, to update a saved position, or to store a spring that's out of range or has both ends on one endpoint.
 
@@ -126,4 +127,4 @@ test/replicas.py runs two real copies on one database, and slow/full_size.sh doe
 test/heartbeats.py keeps a fleet up while twenty keys send slow searches, and slow/full_fleet.sh does so with 10,000 endpoints. Under such a flood the slowest heartbeat of 1,000 ids took about a second. When every endpoint has a lease, a lookup takes about half as long again. Removal's time grows with the springs that it deletes. One key's whole quota, 10,000 endpoints with 1,000 peers each, was gone in 32 s, so more than about twenty million springs that fall due at once would take over the minute.
 
 ## The code
-In src/, space, springs and relaxation are the arithmetic, rounds runs it, and layouts has its saved results. access says who may reach which rows, and database has the tables. leases works out who is up. api_keys, labels, endpoints, heartbeats, samples and lookup have the routes, turns and places say when a lookup may run, abandoned keeps its place until its search has stopped, parameters lists what their queries may have, removal deletes endpoints that have been down too long, and purge clears up after deleted keys. The plain models are in model.tests and round_model.tests.
+In src/, space, springs and relaxation are the arithmetic, rounds runs it, and layouts has its saved results. access says who may reach which rows, and database has the tables. leases works out who is up. api_keys, labels, endpoints, heartbeats, samples and lookup have the routes, turns and places say when a lookup may run, abandoned keeps its place until its search has stopped, order has the steps of every request, parameters lists what their queries may have, removal deletes endpoints that have been down too long, and purge clears up after deleted keys. The plain models are in model.tests and round_model.tests.

@@ -11,3 +11,6 @@ limits src/main.stet
   only src/purge may use src/access.for_purge
   only src/removal may use src/access.for_removal
   nobody may use db.unchecked
+
+  // A plain SignedIn may have lost its token while it waited. A lookup checks it once it has its turn.
+  only src/lookup may use http.SignedIn.admit

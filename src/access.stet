@@ -23,57 +23,88 @@ pub type Role = client | agent | operator
 pub Role is Json
 pub Role is Row
 
-// Every other caller's id is the number of their key.
-const operator_id: Str = "operator"
+// What a request signed in with. That was before any wait for its body, its turn or a connection,
+// so each transaction that acts for a key checks its token again.
+pub type Bearer = operator | key(Token)
+pub type Token { key_id: Int, hash: [u8; 32] }
+
+// A key keeps this, and so its idempotency keys and its turns, when its token is replaced.
+pub fn Bearer.account(self) -> Text {
+  match self {
+    :operator => "operator"
+    :key(token) => "{token.key_id}"
+  }
+}
 
 data TokenOwner is Row { id: Int, role: Role }
 
 // The operator's token is a setting. Every other is stored, as its hash.
-pub fn sign_in(request: http.SignInRequest, admin_token: keys.Key) -> auth.SignIn<Text> {
+pub fn sign_in(request: http.SignInRequest, admin_token: keys.Key) -> auth.SignIn<Bearer> {
   proof = auth.verify_key("ADMIN_TOKEN", request.bearer(), admin_token) catch e {
     return auth.key_unavailable(e)
   }
 
   if proof is not none {
-    return auth.by_proof_lookup(proof, _ => :found(copy operator_id, Int(Role.operator)))
+    return auth.by_proof_lookup_with_id(
+      proof,
+      _ => :found(Bearer.operator, Int(Role.operator)),
+      Bearer.account,
+    )
   }
 
-  auth.by_hash(request.bearer(), hash => {
+  auth.by_hash_with_id(request.bearer(), hash => {
     owner = ApiKeys.whole().find_by_token<TokenOwner>("token_hash", hash) else return :unknown
-    :found("{owner.id}", Int(owner.role))
-  })
+    :found(Bearer.key(Token { key_id: owner.id, hash }), Int(owner.role))
+  }, Bearer.account)
 }
 
-pub type Operator = Staff<Text>
+pub type Operator = Staff<Bearer>
 
-pub check Agent { pub readonly key_id: Int, pub readonly viewer: Viewer }
+pub check Agent { token: Token, pub readonly viewer: Viewer }
 
-pub Agent is verbs.Caller<Text> {
+pub Agent is verbs.Caller<Bearer> {
   checks = ["agent"]
-  fn admit(take by: SignedIn<Text>, _given: (), edit tx: Tx) -> Agent {
+  fn admit(take by: SignedIn<Bearer>, _given: (), edit tx: Tx) -> Agent {
     if by.role != Int(Role.agent) { fail error.forbidden("Only an agent's key can do this.") }
-    key = stored_key(edit tx, by)
-    Agent { key_id: key.id, viewer: Viewer { rule: key.rule } }
+    :key(token) = by.id else panic("the operator isn't an agent")
+    Agent { token, viewer: token.check(edit tx) }
   }
 }
+
+pub fn Agent.key_id(self) -> Int { @token.key_id }
 
 // Anyone who may look endpoints up.
 pub check Viewer { rule: Text }
 
+pub Viewer is verbs.Caller<Bearer> {
+  checks = ["token"]
+  fn admit(take by: SignedIn<Bearer>, _given: (), edit tx: Tx) -> Viewer { viewer(by, edit tx) }
+}
+
 // Call it in the transaction that reads the endpoints, so that the rule is as new as they are.
-pub fn viewer(caller: SignedIn<Text>, edit tx: Tx) -> Viewer {
-  Viewer {
-    rule: if caller.role == Int(Role.operator) { "true" } else { stored_key(edit tx, caller).rule },
+pub fn viewer(caller: SignedIn<Bearer>, edit tx: Tx) -> Viewer {
+  match caller.id {
+    :operator => Viewer { rule: "true" }
+    :key(token) => token.check(edit tx)
   }
 }
 
-data StoredKey is Row { id: Int, rule: Text }
+data StoredKey is Row { rule: Text, has_token: Bool }
 
-// It's read again in the request's transaction, since it may have been deleted since sign-in.
-fn stored_key(edit tx: Tx, caller: SignedIn<Text>) -> StoredKey {
-  id = caller.id.to_int() else panic("only the operator has no stored key")
-  tx.find<StoredKey>(live_keys(), id) else fail error.new(401, code: "key_deleted")
+fn Token.stored_key(self) -> sql.Statement<StoredKey> {
+  "select rule, (token_hash = {@hash}) is true as has_token from {live_keys()} where id = {@key_id}"
 }
+
+fn accept(found: StoredKey?) -> Viewer {
+  key = found else fail error.new(401, code: "key_deleted")
+  if not key.has_token { fail error.new(401, code: "token_replaced") }
+  Viewer { rule: key.rule }
+}
+
+// These fail with 401 unless its key still has this token.
+fn Token.check(self, edit tx: Tx) -> Viewer { accept(tx.one<StoredKey>(@stored_key())) }
+
+pub fn Token.check_alone(self) { _ = accept(db.one<StoredKey>(@stored_key())) }
 
 // ## Tables
 
@@ -113,7 +144,7 @@ fn live_endpoints() -> sql.Writable<Endpoints, sql.Everyone> {
 }
 
 pub fn Agent.endpoints(self) -> sql.Writable<Endpoints, sql.Everyone> {
-  Endpoints.rows().restrict_to("agent_id = {@key_id}")
+  Endpoints.rows().restrict_to("agent_id = {@key_id()}")
 }
 
 pub type Heartbeats {}
@@ -130,6 +161,8 @@ pub fn Agent.lock_to_renew(
   own = tx.all<Int>(
     "select id from {@endpoints()} where id = any({ids}) order by id for no key update"
   )
+
+  _ = @token.check(edit tx)  // A heartbeat's agent was admitted in an earlier transaction.
   (own, Heartbeats.rows().restrict_to("endpoint_id = any({own})"))
 }
 

@@ -7,10 +7,10 @@ import server/http
 import server/owned
 import server/row
 import server/verbs { Verbs }
-import ./access { Operator, Role }
+import ./access { Bearer, Operator, Role }
 import ./labels
 
-pub fn add_routes(edit router: http.Router<Text>) {
+pub fn add_routes(edit router: http.Router<Bearer>) {
   router.read("GET /keys", list_keys)
   router.change("POST /keys", issue_key)
   router.change("PUT /keys/:id/rule", set_rule)

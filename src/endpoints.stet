@@ -8,14 +8,14 @@ import server/http { Created }
 import server/owned
 import server/row
 import server/verbs { Verbs }
-import ./access { Agent }
+import ./access { Agent, Bearer }
 import ./labels
 import ./layouts { Located }
 import ./leases { RemoveAfterSeconds, TtlSeconds }
 import ./relaxation { Fraction }
 import ./space { Position }
 
-pub fn add_routes(edit router: http.Router<Text>) {
+pub fn add_routes(edit router: http.Router<Bearer>) {
   router.query("GET /endpoints", list_endpoints)
   router.change("POST /endpoints", register)
   router.query("GET /endpoints/:id", show_endpoint)
@@ -62,7 +62,7 @@ fn register(agent: Agent, edit tx: Tx, new: NewEndpoint) -> Created<Registered> 
     insert into {agent.endpoints()}
       (agent_id, name, address, labels, damping, x, y, z, ttl_seconds, remove_after_seconds, renewed_at)
     values (
-      {agent.key_id}, {new.name}, {new.address}, {json.AsText(new.labels)}, {new.damping},
+      {agent.key_id()}, {new.name}, {new.address}, {json.AsText(new.labels)}, {new.damping},
       {new.position.x}, {new.position.y}, {new.position.z},
       {new.ttl_seconds}, {new.remove_after_seconds}, clock_timestamp())
     on conflict (agent_id, name) do nothing returning id

@@ -8,9 +8,9 @@ import json { Json }
 import server/db { Tx }
 import server/http
 import server/verbs { Verbs }
-import ./access { Agent }
+import ./access { Agent, Bearer }
 
-pub fn add_routes(edit router: http.Router<Text>) { router.write("POST /heartbeats", receive) }
+pub fn add_routes(edit router: http.Router<Bearer>) { router.write("POST /heartbeats", receive) }
 
 type Ids = List<Int> where it.size <= 1000
 

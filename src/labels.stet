@@ -4,13 +4,13 @@ import error
 import json { Json }
 import sql { Row }
 import server/db { Page, Tx }
-import server/http { SignedIn }
+import server/http
 import server/owned
 import server/verbs { Verbs }
-import ./access { Operator }
+import ./access { Bearer, Operator, Viewer }
 
-pub fn add_routes(edit router: http.Router<Text>) {
-  router.read("GET /labels", list_labels)
+pub fn add_routes(edit router: http.Router<Bearer>) {
+  router.query("GET /labels", list_labels)
   router.change("PUT /labels/:name", declare_label)
 }
 
@@ -26,8 +26,8 @@ pub fn declared(edit tx: Tx) -> List<Label> {
   tx.all<Label>("select name, kind from {access.labels_to_read()}")
 }
 
-fn list_labels(_: SignedIn<Text>, paging: owned.Wanted<max_labels>) -> Page<Label> {
-  db.page<Label>(access.labels_to_read(), "name", paging.page())
+fn list_labels(_: Viewer, edit tx: Tx, paging: owned.Wanted<max_labels>) -> Page<Label> {
+  tx.page<Label>(access.labels_to_read(), "name", paging.page())
 }
 
 // An endpoint's own fields, and the words of the search language.

@@ -9,7 +9,7 @@ import server/db_query
 import server/http { SignedIn }
 import server/verbs { Verbs }
 import ./abandoned
-import ./access { Endpoints, Viewer }
+import ./access { Bearer, Endpoints, Viewer }
 import ./cursors { Cursor, Origin }
 import ./fields
 import ./labels { Label }
@@ -20,7 +20,7 @@ import ./turns
 
 // With a time limit of their own, lookups don't count among the requests that the server runs at
 // once. Otherwise those that are waiting for a turn could keep all other requests out.
-pub fn add_routes(edit router: http.Router<Text>) {
+pub fn add_routes(edit router: http.Router<Bearer>) {
   router.with(http.Options { time_limit: 30s }, slow => slow.read("GET /lookup", look_up_in_turn))
 }
 
@@ -79,19 +79,19 @@ fn bad_from(why: error.Sentence) -> error.Error { error.with_field(error.bad_req
 data Match is Json { endpoint: Located, predicted_ms: F64 }
 data Matches is Json { items: List<Match>, next: Text? }
 
-fn look_up_in_turn(caller: SignedIn<Text>, lookup: Lookup) -> Matches {
+fn look_up_in_turn(caller: SignedIn<Bearer>, lookup: Lookup) -> Matches {
   claim before look_up(_, _, asked, origin) {
     identical(asked, lookup) and origin == lookup.origin()
   }
 
   from = lookup.origin()
   turns.run(
-    caller.id,
+    caller.id.account(),
     turn => abandoned.snapshot(turn, tx => look_up(caller, edit tx, lookup, from)),
   )
 }
 
-fn look_up(caller: SignedIn<Text>, edit tx: Tx, lookup: Lookup, from: Origin) -> Matches {
+fn look_up(caller: SignedIn<Bearer>, edit tx: Tx, lookup: Lookup, from: Origin) -> Matches {
   // What's named, what's ranked and what's shown all come from the caller's own rows. A proof can't
   // see what their SQL does, so that's tested against a model.
   claim before layouts.locate(rows, _) {

@@ -9,11 +9,11 @@ import server/config
 import server/db { Db, Tx }
 import server/http
 import ./abandoned
-import ./access { Role }
+import ./access { Bearer, Role }
 import ./api_keys
 import ./database
 import ./heartbeats
-import ./parameters
+import ./order
 import ./purge
 import ./removal
 import ./rounds
@@ -23,7 +23,7 @@ import ./endpoints
 import ./labels
 import ./turns { Turns }
 
-fn add_routes(edit router: http.Router<Text>) {
+fn add_routes(edit router: http.Router<Bearer>) {
   api_keys.add_routes(edit router)
   labels.add_routes(edit router)
   endpoints.add_routes(edit router)
@@ -70,7 +70,7 @@ fn main() {
           http_config,
           request => access.sign_in(request, admin_token),
           http.json_errors,
-          order: parameters.OnlyKnown {},
+          order: order.Steps {},
           add_routes,
         )
       }

@@ -3,7 +3,6 @@
 // first, and a route takes only the parameters that are listed for it.
 import error
 import url
-import server/http
 
 fn is_taken(route: Str, name: Str) -> Bool {
   match route {
@@ -13,22 +12,12 @@ fn is_taken(route: Str, name: Str) -> Bool {
   }
 }
 
-pub data OnlyKnown {}
-
-pub OnlyKnown is http.Order<Text> {
-  fn answer(self, edit arrived: http.Arrived<Text>, steps: http.OrderSteps<Text>) -> http.Response {
-    found = arrived.require_route()
-    arrived.require_caller()
-    method = if found.method == "HEAD" { "GET" } else { found.method }
-    (_, query) = arrived.request().target().cut('?')
-    for given in url.parse_query(query else "") {
-      if not is_taken("{method} {arrived.pattern(found)}", given.name) {
-        refusal =
-          error.bad_request("isn't one of this route's parameters", code: "unknown_parameter")
-        fail error.with_field(refusal, given.name)
-      }
+pub fn refuse_unknown(route: Str, target: Str) {
+  (_, query) = target.cut('?')
+  for given in url.parse_query(query else "") {
+    if not is_taken(route, given.name) {
+      refusal = error.bad_request("isn't one of this route's parameters", code: "unknown_parameter")
+      fail error.with_field(refusal, given.name)
     }
-
-    arrived.run(steps, found)
   }
 }

@@ -6,12 +6,12 @@ import server/db { Tx }
 import server/http
 import server/row
 import server/verbs { Verbs }
-import ./access { Agent, Endpoints, Springs }
+import ./access { Agent, Bearer, Endpoints, Springs }
 import ./labels
 import ./leases { State }
 import ./springs { Latency, Spring }
 
-pub fn add_routes(edit router: http.Router<Text>) {
+pub fn add_routes(edit router: http.Router<Bearer>) {
   router.change("POST /endpoints/:id/samples", report)
   router.change("DELETE /endpoints/:id/samples", withdraw)
 }

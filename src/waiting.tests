@@ -152,11 +152,12 @@ test "on every route, a request that's waiting for a connection gets 401, and ch
 test "a lookup that's waiting for its turn gets 401, whether or not its turn comes" {
   with_server(settings: ["ROUND_SECONDS=3600"], () => {
     var ann = set_up_ann()
-    (thief, held_for) = (copy ann, each(2s, 22s))
+    thief = copy ann
+    replaced_at = each(1s, 20.4s)  // Those that are waiting give up at 20.5 s.
     (_, running, waiting) = tasks.all(
       () => with_tables_locked(() => {
-        ann = after(1s, replace_token)
-        _ = tasks.sleep(held_for)
+        ann = after(replaced_at, replace_token)
+        _ = tasks.sleep(200ms)
       }),
       () => after(200ms, () => tasks.map_index(6, _ => search(thief, ""))),
       () => after(500ms, () => tasks.map_index(12, _ => search(thief, ""))),
