@@ -17,6 +17,7 @@ None.
 11. Unless I ask for down endpoints, a lookup never gives me one that was down the whole time from my request to its reply.
 12. While its last acknowledged renewal runs, my endpoint is never treated as down or removed.
 13. Naming an endpoint gives me the same endpoints, in the same order and with the same predictions, as sending its position would.
+14. After an outage, my agent has 45 seconds to renew an endpoint before it can be removed.
 
 ## Other rules
 - An endpoint's full step is a quarter of the mean force of its springs. A spring's force is the measured latency less the predicted one, but at most 100 ms in length, whether it pushes or pulls.
@@ -45,6 +46,8 @@ None.
 - An endpoint with a `ttl_seconds` is up for that long after it was registered, PUT or named in its agent's heartbeat, and then down. Nothing else renews it. Leases go by the database's clock, and run on while the registry is stopped.
 - A heartbeat renews its agent's own endpoints whatever the key's rule, and lists any other id as `unknown`. Its limit of 1,000 ids counts repeats. It renews each time that it's sent, even under an `idempotency-key` that was used before, whereas a POST or a PUT that's repeated under its key renews nothing.
 - An endpoint that has been down for its `remove_after_seconds` without a break is deleted within a minute. Until then it keeps its name and its place in the quota, and a renewal still saves it.
+- A copy removes no endpoint in the first 45 seconds after it starts serving, or after it reaches the database again having lost it. The minute for removal counts from the end of that wait, if that's later. A copy that served throughout doesn't wait, and nor does an agent's or the operator's own delete.
+- A copy asks the database for an answer four times a second. It has lost the database if that fails once, or if it has had no answer for three seconds, as when the copy itself was frozen.
 - Searches and rules have no name for a lease, so `state`, `ttl_seconds`, `remove_after_seconds` and `expires_at` can be ordinary labels.
 - Deleting a key deletes its endpoints, and deleting an endpoint deletes the samples from it and to it. Replacing a token keeps them, and the key's idempotency keys. A deleted key and its endpoints are gone from every reply and later round at once, though their rows may stay in the database for some minutes.
 - An endpoint's name is unique among its agent's, and can't change. Agents are trusted about their own labels and times.

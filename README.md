@@ -69,7 +69,9 @@ An id that comes back as `unknown` has been removed, so its agent has to registe
 
 With a `remove_after_seconds` as well, from 1 to 2,592,000, an endpoint that has been down for that long without a break is deleted within a minute, unless it's renewed first. Its samples go with it, and its name and its place in the quota come free.
 
-**A long outage can remove endpoints.** Leases run on while the registry or its database is stopped or can't be reached. If that lasts longer than what's left of an endpoint's lease plus its `remove_after_seconds`, the endpoint may be deleted within seconds of the registry coming back, before its agent's next heartbeat. So choose a `remove_after_seconds` that's longer than any outage you expect.
+**After an outage, an agent has 45 seconds to renew.** Leases run on while the registry or its database is stopped or can't be reached, so endpoints may be down, and due for removal, when it comes back. But a copy removes none in the first 45 seconds after it starts serving, or reaches its database again. The minute counts from the end of that wait, if that's later. A copy that served throughout doesn't wait, and nor does a `DELETE`.
+
+**An agent that stays silent for longer can still lose its endpoints.** So don't let its retries slow down to more than 45 seconds apart.
 
 ## Slow searches
 Each copy runs at most eleven lookups at a time, so however many keys send slow searches, other requests and the rounds still have connections. They do share the database's processors.
@@ -109,7 +111,7 @@ These cover a round that finishes. That it does finish, that it reads the right 
 - That a lookup keeps to the search, the `state` and the key's rule, in the right order. A plain model checks every page of random lookups while rounds move the endpoints, and each operator on each kind of field.
 - That naming an endpoint gives what its position would, on every page and while rounds move it, and that a hidden one gets the same 404 as an unknown one.
 - That an endpoint is up for just its `ttl_seconds` after each kind of renewal, on both of two real copies and across restarts, and that times to a down peer aren't recorded. A heartbeat that's acknowledged is saved under simulated crashes and lost connections, and a stream of them doesn't get a PUT or a delete refused.
-- That an endpoint is removed once it's due and not before, even after an outage, and that a renewal that's under way saves it.
+- That an endpoint is removed once it's due and not before, and that a renewal that's under way saves it. None is removed for 45 seconds after a copy is restarted or woken, or its database has been down or silent.
 - That paging neither repeats nor skips, with ties, rounds and restarts between pages.
 - That saved rounds match a plain model on drawn fleets, with mixed damping, counts on both sides of the minimum and endpoints that go down and come back, and that endpoints settle when every pair is measured. One wild time leaves a well-measured cache first in lookups. Rounds keep to the pause that's set now. Each round is applied whole and once under simulated crashes and lost connections.
 - That a key is sent the same bytes whether or not the endpoints that its rule hides exist, apart from the two exceptions in NOTES.md. That's tried on every route, on drawn fleets and rules, and at the quota of peers. A script also checks that a slow search takes no longer for matching hidden endpoints.
@@ -127,4 +129,4 @@ test/replicas.py runs two real copies on one database, and slow/full_size.sh doe
 test/heartbeats.py keeps a fleet up while twenty keys send slow searches, and slow/full_fleet.sh does so with 10,000 endpoints. Under such a flood the slowest heartbeat of 1,000 ids took about a second. When every endpoint has a lease, a lookup takes about half as long again. Removal's time grows with the springs that it deletes. One key's whole quota, 10,000 endpoints with 1,000 peers each, was gone in 32 s, so more than about twenty million springs that fall due at once would take over the minute.
 
 ## The code
-In src/, space, springs and relaxation are the arithmetic, rounds runs it, and layouts has its saved results. access says who may reach which rows, and database has the tables. leases works out who is up. api_keys, labels, endpoints, heartbeats, samples and lookup have the routes, turns and places say when a lookup may run, abandoned keeps its place until its search has stopped, order has the steps of every request, parameters lists what their queries may have, removal deletes endpoints that have been down too long, and purge clears up after deleted keys. The plain models are in model.tests and round_model.tests.
+In src/, space, springs and relaxation are the arithmetic, rounds runs it, and layouts has its saved results. access says who may reach which rows, and database has the tables. leases works out who is up. api_keys, labels, endpoints, heartbeats, samples and lookup have the routes, turns and places say when a lookup may run, abandoned keeps its place until its search has stopped, order has the steps of every request, parameters lists what their queries may have, removal deletes endpoints that have been down too long, outage tells it when the database was lost, and purge clears up after deleted keys. The plain models are in model.tests and round_model.tests.

@@ -7,11 +7,18 @@ import tasks
 import server/db { Tx }
 import ./access { Endpoints }
 import ./leases
+import ./outage
 
 const pause = 5s
 const endpoints_per_step = 50
 
-pub fn run() {
+// Leases run on while agents can't renew them, so they get this long after a start or an outage.
+const time_to_renew = 45s
+
+pub fn run() { outage.between(keep_sweeping) }
+
+fn keep_sweeping() {
+  if tasks.sleep(time_to_renew) is not :woke { return }
   while tasks.sleep(pause) is :woke {
     sweep() catch e { Log.line("couldn't remove the endpoints that are due: {e}") }
   }

@@ -17,8 +17,12 @@ fn saved_names() -> Text {
   test_db.rows("select name from endpoint order by id").map(row => row[0] else "null").join(" ")
 }
 
+// A copy that has just started removes nothing (outage.tests).
+fn wait_for_sweeps() { wait(45s) }
+
 test "an endpoint that stays down is removed with its samples, unless it's renewed first" {
   with_server(settings: ["ROUND_SECONDS=3600"], () => {
+    wait_for_sweeps()
     ann = add_key("ann", "agent")
     (gone, saved) = (register(ann, "gone", lease(2, 5)), register(ann, "saved", lease(2, 5)))
     kept = register(ann, "kept", `"ttl_seconds":2`)
@@ -43,6 +47,7 @@ test "an endpoint that stays down is removed with its samples, unless it's renew
 
 test "the time until removal counts from the end of the last lease" {
   with_server(settings: ["ROUND_SECONDS=3600"], () => {
+    wait_for_sweeps()
     ann = add_key("ann", "agent")
     a = register(ann, "a", lease(100, 200))
     move_clock(290s)
@@ -116,6 +121,7 @@ test "removal goes on within a minute of the database coming back" {
 // This transaction stands for a heartbeat that's still being saved when a sweep finds both due.
 test "a renewal that's under way saves an endpoint that's due" {
   with_server(settings: ["ROUND_SECONDS=3600"], () => {
+    wait_for_sweeps()
     ann = add_key("ann", "agent")
     (a, _) = (register(ann, "a", lease(100, 1)), register(ann, "b", lease(100, 1)))
     with db.Pool = db.new_pool(), db.Db = test_db.of_scene() {
@@ -137,6 +143,7 @@ test "a renewal that's under way saves an endpoint that's due" {
 
 test "a deleted endpoint's heartbeat is forgotten, and no other's" {
   with_server(() => {
+    wait_for_sweeps()
     (ann, bo) = (add_key("ann", "agent"), add_key("bo", "agent"))
     lasting = `"ttl_seconds":600`
     own = [
