@@ -126,6 +126,10 @@ These cover a round that finishes. That it does finish, that it reads the right 
 
 test/replicas.py runs two real copies on one database, and slow/full_size.sh does so with 10,000 endpoints and 320,000 springs. At that size a lookup took about 40 ms on four cores, with `from` or without, and a round under a second. A lookup tests its key's rule on every endpoint, and its search on those that pass, so its time grows with both. A search of 498 comparisons that all fail took about 5 s.
 
+test/wide_reports.py checks that a report of 1,000 peers among 10,000 endpoints takes under 0.25 s, under drawn rules. A report tests its key's rule only on its peers.
+
+A report tests its key's rule only on its peers. One of 1,000 peers among 10,000 endpoints takes about 30 ms under a rule of a few terms, and test/wide_reports.py times that under drawn rules.
+
 test/heartbeats.py keeps a fleet up while twenty keys send slow searches, and slow/full_fleet.sh does so with 10,000 endpoints. Under such a flood the slowest heartbeat of 1,000 ids took about a second. When every endpoint has a lease, a lookup takes about half as long again. Removal's time grows with the springs that it deletes. One key's whole quota, 10,000 endpoints with 1,000 peers each, was gone in 32 s, so more than about twenty million springs that fall due at once would take over the minute.
 
 ## The code

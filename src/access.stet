@@ -240,26 +240,33 @@ pub fn for_removal() -> RemovalTables {
 
 data Allowed is Row { id: Int }
 
-// Returns the endpoints that pass the viewer's rule.
+// Returns the endpoints that pass the viewer's rule. Don't narrow these by id. Postgres expects
+// hardly any to pass a rule on labels, so it may then test them all again for each of the ids.
 pub fn Viewer.endpoints(self, known: [Label]) -> sql.Rows<Endpoints> {
-  allowed = db_query.build("endpoints", filters.everything(), [], _ => under_rule(@rule, known))
-  live_endpoints()
-    .read_only()
-    .where("id in (select allowed.id from {allowed.rows<Allowed>()} allowed)")
+  allowed = @allowed(Endpoints.rows().read_only(), known)
+  live_endpoints().read_only().where("id in (select allowed.id from {allowed} allowed)")
+}
+
+// Returns those of them that have one of `ids`. The array makes Postgres apply the rule just once.
+pub fn Viewer.endpoints_among(self, ids: [Int], known: [Label]) -> sql.Rows<Endpoints> {
+  allowed = @allowed(Endpoints.rows().read_only().where("id = any({ids})"), known)
+  live_endpoints().read_only().where("id = any(array(select allowed.id from {allowed} allowed))")
+}
+
+fn Viewer.allowed(self, among: sql.Rows<Endpoints>, known: [Label]) -> sql.Rows<Allowed> {
+  query =
+    db_query.build("endpoints", filters.everything(), [], _ => under_rule(among, @rule, known))
+  query.rows<Allowed>()
 }
 
 // Fails with a 400 that says what's wrong, if `rule` can't be applied.
 pub fn check_rule(rule: Str, known: [Label]) {
-  db_query.check_rule("endpoints", _ => under_rule(rule, known))
+  db_query.check_rule("endpoints", _ => under_rule(Endpoints.rows().read_only(), rule, known))
 }
 
 // A rule can't name a prediction, since the caller chooses the position that it's made from.
-fn under_rule(rule: Str, known: [Label]) -> db_query.Table {
-  from constants
+fn under_rule(among: sql.Rows<Endpoints>, rule: Str, known: [Label]) -> db_query.Table {
+  from among
 
-  db_query.table(
-    Endpoints.rows().read_only(),
-    fields.of_endpoint<Endpoints>(known),
-    filters.parse(rule),
-  )
+  db_query.table(among, fields.of_endpoint<Endpoints>(known), filters.parse(rule))
 }

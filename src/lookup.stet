@@ -9,7 +9,7 @@ import server/db_query
 import server/http { SignedIn }
 import server/verbs { Verbs }
 import ./abandoned
-import ./access { Bearer, Endpoints, Viewer }
+import ./access { Bearer, Viewer }
 import ./cursors { Cursor, Origin }
 import ./fields
 import ./labels { Label }
@@ -95,11 +95,14 @@ fn look_up(caller: SignedIn<Bearer>, edit tx: Tx, lookup: Lookup, from: Origin) 
   // What's named, what's ranked and what's shown all come from the caller's own rows. A proof can't
   // see what their SQL does, so that's tested against a model.
   claim before layouts.locate(rows, _) {
-    any Viewer.endpoints(whose, _) returned allowed {
-      any access.viewer(who, _) returned own { identical(who, caller) and identical(own, whose) }
-        and (identical(allowed, rows) or any only(all, _) returned some_rows {
-          identical(all, allowed) and identical(some_rows, rows)
-        })
+    any access.viewer(who, _) returned own {
+      identical(who, caller)
+        and (any Viewer.endpoints(whose, _) returned all {
+          identical(whose, own) and identical(all, rows)
+        }
+          or any Viewer.endpoints_among(whose, _, _) returned few {
+            identical(whose, own) and identical(few, rows)
+          })
     }
   }
 
@@ -108,7 +111,7 @@ fn look_up(caller: SignedIn<Bearer>, edit tx: Tx, lookup: Lookup, from: Origin) 
       and state == lookup.state
       and match from {
         :position(sent) => position == sent
-        :endpoint(id) => any position_of(_, _, _, named) returned found {
+        :endpoint(id) => any position_of(_, _, _, _, named) returned found {
           named == id and position == found
         }
       }
@@ -165,17 +168,17 @@ fn look_up(caller: SignedIn<Bearer>, edit tx: Tx, lookup: Lookup, from: Origin) 
 
   // Only positions are as of that round. The rule, labels and states are always those of now.
   known = labels.declared(edit tx)
-  allowed = viewer.endpoints(known)
   position = match from {
     :position(sent) => sent
-    :endpoint(id) => position_of(edit tx, allowed, round, id)
+    :endpoint(id) => position_of(edit tx, viewer, known, round, id)
   }
 
+  allowed = viewer.endpoints(known)
   ranked = candidates(layouts.locate(allowed, round), lookup.state, known, position)
   query = db_query.build("candidates", search, nearest_first, _ => ranked)
   page = query.page_in<Rank>(edit tx, db.PageRequest { after, limit: lookup.limit })
 
-  shown = layouts.locate(only(allowed, page.items.map(rank => rank.id)), round)
+  shown = layouts.locate(viewer.endpoints_among(page.items.map(rank => rank.id), known), round)
   search_digest = cursors.digest(lookup.search)
   Matches {
     items: matches(edit tx, shown, page.items),
@@ -201,13 +204,14 @@ fn where_to_begin(edit tx: Tx, lookup: Lookup, from: Origin) -> (Int, Text?) {
 }
 
 // An endpoint that the caller's rule hides gets the same 404 as one that doesn't exist.
-fn position_of(edit tx: Tx, allowed: sql.Rows<Endpoints>, round: Int, id: Int) -> Position {
-  claim before only(_, ids) { ids == [id] }
+fn position_of(edit tx: Tx, viewer: Viewer, known: [Label], round: Int, id: Int) -> Position {
+  claim before Viewer.endpoints_among(_, ids, _) { ids == [id] }
   claim if succeeds {
     any Tx.one<Position> returned found { found == some(result) }
   }
 
-  error.found(tx.one<Position>("select x, y, z from {layouts.locate(only(allowed, [id]), round)}"))
+  named = layouts.locate(viewer.endpoints_among([id], known), round)
+  error.found(tx.one<Position>("select x, y, z from {named}"))
 }
 
 const nearest_first: List<filters.Sort> = [
@@ -248,10 +252,6 @@ fn candidates(
 }
 
 data Rank is Row { id: Int, predicted_ms: F64 }
-
-fn only(allowed: sql.Rows<Endpoints>, ids: [Int]) -> sql.Rows<Endpoints> {
-  allowed.where("id = any({ids})")
-}
 
 fn matches(edit tx: Tx, shown: sql.Rows<Located>, ranks: [Rank]) -> List<Match> {
   // The reply keeps the database's order, and drops nothing.

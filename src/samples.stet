@@ -6,7 +6,7 @@ import server/db { Tx }
 import server/http
 import server/row
 import server/verbs { Verbs }
-import ./access { Agent, Bearer, Endpoints, Springs }
+import ./access { Agent, Bearer, Springs, Viewer }
 import ./labels
 import ./leases { State }
 import ./springs { Latency, Spring }
@@ -35,15 +35,14 @@ fn report(agent: Agent, edit tx: Tx, id: Int, new: Report) -> Receipt {
   peers = Set.of(new.samples.map(sample => sample.to)).keys()
   error.check(not peers.has(id), "An endpoint can't report a time to itself.")
 
-  visible = agent.viewer.endpoints(labels.declared(edit tx))
-  named = visible.where("id = any({peers})")
+  named = agent.viewer.endpoints_among(peers, labels.declared(edit tx))
   found = tx.all<Peer>("select id, state from {leases.of(named)}")
   up = Set.of(found.filter(peer => peer.state == :up).map(peer => peer.id))
   down = Set.of(found.filter(peer => peer.state == :down).map(peer => peer.id))
   samples = new.samples.filter(sample => up.has(sample.to))
 
   before = tx.all<Spring>("select * from {own} where to_id = any({up.keys()})")
-  make_room(edit tx, own, visible, new_peers: up.size - before.size)
+  make_room(edit tx, own, agent.viewer, new_peers: up.size - before.size)
   _ = tx.insert_all(
     own,
     with_samples(before, id, samples),
@@ -59,17 +58,18 @@ fn report(agent: Agent, edit tx: Tx, id: Int, new: Report) -> Receipt {
 
 // Peers that have since been hidden give up their places when those are needed. If they kept them,
 // a refusal would tell whether they still exist. A refusal undoes the delete. Peers that are down
-// are still `visible`, and keep theirs.
+// are still visible, and keep theirs.
 fn make_room(
   edit tx: Tx,
   own: sql.Writable<Springs, sql.Everyone>,
-  visible: sql.Rows<Endpoints>,
+  viewer: Viewer,
   new_peers: Int,
 ) {
   if has_room(edit tx, own, new_peers) { return }
-  tx.execute(
-    "delete from {own} where not exists (select 1 from {visible} where endpoint.id = spring.to_id)"
-  )
+  peers = tx.all<Int>("select to_id from {own}")
+  known = labels.declared(edit tx)
+  visible = tx.all<Int>("select id from {viewer.endpoints_among(peers, known)}")
+  tx.execute("delete from {own} where to_id <> all({visible})")
   if not has_room(edit tx, own, new_peers) {
     fail error.conflict("An endpoint can only report to {max_peers} peers.", code: "quota")
   }
