@@ -15,14 +15,19 @@ def in_background(work, *arguments):
 
 
 class Relay:
-    """A copy that's given `url` as its DATABASE_URL goes through this."""
+    """A copy that's given `url` as its DATABASE_URL goes through this.
 
-    def __init__(self):
+    If it sends the bytes in `trap`, the rest of that message is held back until `is_released` is set.
+    """
+
+    def __init__(self, trap=None):
         self.database = urllib.parse.urlsplit(DATABASE_URL)
         self.listener = socket.create_server(("127.0.0.1", 0))
         self.url = DATABASE_URL.replace(f":{self.database.port}/", f":{self.listener.getsockname()[1]}/")
         self.hears = threading.Event()
         self.hears.set()
+        self.trap = trap
+        self.is_trapped, self.is_released = threading.Event(), threading.Event()
         in_background(self.accept)
 
     @contextlib.contextmanager
@@ -49,6 +54,11 @@ class Relay:
                 if sent[4:8] == CANCEL_REQUEST and not self.hears.is_set():
                     server.shutdown(socket.SHUT_RDWR)
                     break
+                if self.trap and self.trap in sent:
+                    before, _, sent = sent.partition(self.trap)
+                    database.sendall(before + self.trap)
+                    self.is_trapped.set()
+                    self.is_released.wait()
                 database.sendall(sent)
         self.hears.wait()
         with contextlib.suppress(OSError):

@@ -98,13 +98,17 @@ def taking_turns():
         yield
 
 
+def start_copy(port, **more_settings):
+    settings = {**os.environ, "ADMIN_TOKEN": OPERATOR, "ROUND_SECONDS": "1", "PORT": str(port), **more_settings}
+    with open("servers.log", "a") as log:
+        return subprocess.Popen([os.environ["PROGRAM"]], env=settings, stderr=log)
+
+
 @contextlib.contextmanager
 def running(replicas, **more_settings):
     """Runs that many copies on one database, and checks that they stop cleanly."""
     ports[:] = [int(os.environ["PORT"]) + n for n in range(replicas)]
-    settings = {**os.environ, "ADMIN_TOKEN": OPERATOR, "ROUND_SECONDS": "1", **more_settings}
-    with open("servers.log", "w") as log:
-        servers = [subprocess.Popen([os.environ["PROGRAM"]], env={**settings, "PORT": str(port)}, stderr=log) for port in ports]
+    servers = [start_copy(port, **more_settings) for port in ports]
     try:
         wait_for("the servers", lambda: all(is_up(port) for port in ports))
         yield
