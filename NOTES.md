@@ -27,7 +27,8 @@ None.
 - No accuracy is promised of predictions. Springs can come to rest with an error left even where an exact layout exists, above all if each endpoint has few peers.
 - There's one spring for each endpoint and peer that it reports to. Its length is the mean of the first eight samples, and each later one counts for an eighth. Samples don't expire.
 - Each spring leans a microsecond off its line, so that endpoints at one point or on one line can spread out.
-- The next round is never more than `ROUND_SECONDS` away, even just after that's been lowered. If copies differ, the shortest applies.
+- While no copy fails, the next round is never more than `ROUND_SECONDS` away, even just after that's been lowered. If copies differ, the shortest applies.
+- When a copy dies or freezes in a round, another begins that round again within 30 seconds plus `ROUND_SECONDS`.
 - An endpoint's `position` and `samples` are as of the last round.
 - Positions are within 100,000 ms of the origin on each axis, and an endpoint that's pushed further stops there. A reported time is 0 to 60,000 ms.
 - A lookup includes endpoints that are unmeasured or silent. A new one ranks where it was placed, by default the origin, and a dead one that has no lease is returned until its agent deletes it. A search can ask for `samples >= 8`, but not for recent ones.

@@ -5,7 +5,7 @@ An HTTP service that finds the nearest replica without pinging them all. Agents 
 A spring's force is the error in its prediction, but at most 100 ms, so no endpoint moves more than 25 ms in a round. That softens bad times and doesn't remove them: a wrong one goes on pulling in every round, until later samples outweigh it or its agent withdraws it. A link that's really slow is still learned, in more rounds.
 
 ## Running it
-It needs Postgres 14 or later. Any number of copies can share one database.
+It needs Postgres 14 or later. Any number of copies can share one database. When one dies or freezes in a round, another begins that round again within 30 seconds plus `ROUND_SECONDS`. Give them all the same database role, since that can take ending the frozen copy's session.
 
     export ADMIN_TOKEN=$(openssl rand -hex 16)
     stet run        # serves http://127.0.0.1:8080, on a development database
@@ -114,6 +114,7 @@ These cover a round that finishes. That it does finish, that it reads the right 
 - That an endpoint is removed once it's due and not before, and that a renewal that's under way saves it. None is removed for 45 seconds after a copy is restarted or woken, or its database has been down or silent.
 - That paging neither repeats nor skips, with ties, rounds and restarts between pages.
 - That saved rounds match a plain model on drawn fleets, with mixed damping, counts on both sides of the minimum and endpoints that go down and come back, and that endpoints settle when every pair is measured. One wild time leaves a well-measured cache first in lookups. Rounds keep to the pause that's set now. Each round is applied whole and once under simulated crashes and lost connections.
+- That another real copy takes a round over in time when one is killed or frozen as it begins, reads or saves it, and that it's applied once (test/takeover.py and slow/takeovers.sh).
 - That a key is sent the same bytes whether or not the endpoints that its rule hides exist, apart from the two exceptions in NOTES.md. That's tried on every route, on drawn fleets and rules, and at the quota of peers. A script also checks that a slow search takes no longer for matching hidden endpoints.
 - That only an endpoint's agent changes or renews it, and only the operator changes keys and labels.
 - That every route refuses a query parameter that it doesn't have.
@@ -133,4 +134,4 @@ A report tests its key's rule only on its peers. One of 1,000 peers among 10,000
 test/heartbeats.py keeps a fleet up while twenty keys send slow searches, and slow/full_fleet.sh does so with 10,000 endpoints. Under such a flood the slowest heartbeat of 1,000 ids took about a second. When every endpoint has a lease, a lookup takes about half as long again. Removal's time grows with the springs that it deletes. One key's whole quota, 10,000 endpoints with 1,000 peers each, was gone in 32 s, so more than about twenty million springs that fall due at once would take over the minute.
 
 ## The code
-In src/, space, springs and relaxation are the arithmetic, rounds runs it, and layouts has its saved results. access says who may reach which rows, and database has the tables. leases works out who is up. api_keys, labels, endpoints, heartbeats, samples and lookup have the routes, turns and places say when a lookup may run, abandoned keeps its place until its search has stopped, order has the steps of every request, parameters lists what their queries may have, removal deletes endpoints that have been down too long, outage tells it when the database was lost, and purge clears up after deleted keys. The plain models are in model.tests and round_model.tests.
+In src/, space, springs and relaxation are the arithmetic, rounds runs it, frozen frees a round that a frozen copy has locked, and layouts has its saved results. access says who may reach which rows, and database has the tables. leases works out who is up. api_keys, labels, endpoints, heartbeats, samples and lookup have the routes, turns and places say when a lookup may run, abandoned keeps its place until its search has stopped, order has the steps of every request, parameters lists what their queries may have, removal deletes endpoints that have been down too long, outage tells it when the database was lost, and purge clears up after deleted keys. The plain models are in model.tests and round_model.tests.

@@ -12,6 +12,7 @@ import ./abandoned
 import ./access { Bearer, Role }
 import ./api_keys
 import ./database
+import ./frozen
 import ./heartbeats
 import ./order
 import ./purge
@@ -32,6 +33,7 @@ fn add_routes(edit router: http.Router<Bearer>) {
   samples.add_routes(edit router)
   router.background(abandoned.run)
   router.background(rounds.run)
+  router.background(frozen.run)
   router.background(purge.run)
   router.background(removal.run)
   router.health("/healthz", () => true)

@@ -44,6 +44,7 @@ pub fn run() {
     save,
     jobs.Options {
       waits: [1s, 5s, 30s],
+      lease: 20s,  // Another copy has to take over within 30 s (NOTES.md, frozen.stet).
       try_timeout: 10m,
       limits: tasks.Limits { cpu: :total(5m) },
     },
