@@ -111,7 +111,7 @@ These cover a round that finishes. That it does finish, that it reads the right 
 - That a lookup keeps to the search, the `state` and the key's rule, in the right order. A plain model checks every page of random lookups while rounds move the endpoints, and each operator on each kind of field.
 - That naming an endpoint gives what its position would, on every page and while rounds move it, and that a hidden one gets the same 404 as an unknown one.
 - That an endpoint is up for just its `ttl_seconds` after each kind of renewal, on both of two real copies and across restarts, and that times to a down peer aren't recorded. A heartbeat that's acknowledged is saved under simulated crashes and lost connections, and a stream of them doesn't get a PUT or a delete refused.
-- That an endpoint is removed once it's due and not before, and that a renewal that's under way saves it. None is removed for 45 seconds after a copy is restarted or woken, or its database has been down or silent.
+- That an endpoint is removed once it's due and not before, and that a renewal that's under way saves it. None is removed for 45 seconds after a copy is restarted or woken, or its database has been down or silent. slow/restarts.py checks that a real copy goes on removing while another keeps restarting.
 - That paging neither repeats nor skips, with ties, rounds and restarts between pages.
 - That saved rounds match a plain model on drawn fleets, with mixed damping, counts on both sides of the minimum and endpoints that go down and come back, and that endpoints settle when every pair is measured. One wild time leaves a well-measured cache first in lookups. Rounds keep to the pause that's set now. Each round is applied whole and once under simulated crashes and lost connections.
 - That another real copy takes a round over in time when one is killed or frozen as it begins, reads or saves it, and that it's applied once (test/takeover.py and slow/takeovers.sh).
@@ -119,7 +119,7 @@ These cover a round that finishes. That it does finish, that it reads the right 
 - That only an endpoint's agent changes or renews it, and only the operator changes keys and labels.
 - That every route refuses a query parameter that it doesn't have.
 - That heartbeats, other requests and the rounds go on while up to 700 keys flood the real server with slow searches, and a sixth key's lookup while five do. The order of waiting lookups, the limit of six for a key and the 429 are tested on a simulated clock.
-- That Postgres runs at most six of a key's searches and eleven of a copy's while callers hang up and retry, even if it's never told to stop one. test/abandoned.py does that with 60,000 endpoints.
+- That Postgres runs at most six of a key's searches and eleven of a copy's while callers hang up and retry, even if it's never told to stop one. test/abandoned.py does that with 60,000 endpoints, and slow/retries.sh keeps it up for four minutes.
 - That a new rule, a new token or a delete applies to a key's next request, even while none of its rows can be changed, and that a deleted key's rows are all removed later.
 - That a request that's waiting for its body, a connection or its turn when its token is replaced gets 401 and changes nothing, on every route that takes a key.
 
