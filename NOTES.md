@@ -37,7 +37,7 @@ None.
 - A lookup's later pages use the key's rule and the endpoints' labels and states as they are now. An endpoint that's registered meanwhile ranks where it was placed. If the `from` has been deleted or hidden meanwhile, the page gets 404. A page that's asked for from another position or endpoint, for another `state`, or with a search that isn't written exactly as before, gets 400. So does one that changes between a `from` and a position, even that endpoint's own.
 - A prediction rounds the distance on each axis to a nanosecond, so endpoints that differ by less may tie.
 - When a place for a lookup comes free, it goes to the key that has the fewest running, and then to the lookup that has waited longest.
-- When a key is cut off, its requests that are still waiting for their body, their turn or a connection get 401 once that wait ends. One that's already running in the database may finish, which a lookup does within 30 seconds of when it came.
+- When a key is cut off, its requests that are still waiting for their body, their turn or a connection get 401 once that wait ends. One that never gets a connection may time out without a 401, since nothing can check its token. One that's already running in the database may finish, which a lookup does within 30 seconds of when it came.
 - When a lookup's caller hangs up or its time runs out, the database is told to stop its search. That counts toward the limits for its key and its copy until the database says that it has stopped.
 - A request with a query parameter that its route doesn't have, or with one twice, gets 400. /healthz ignores them.
 - A key's rule applies to its own endpoints too, in lookups and as peers. Under /endpoints, an agent always reaches its own. The operator's lookups see everything.
