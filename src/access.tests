@@ -115,6 +115,17 @@ test "a rule that can't be applied isn't saved" {
   })
 }
 
+test "a rule has up to 4,000 bytes" {
+  with_server(() => {
+    _ = register(add_key("ann", "agent"), "a")
+    cy = add_key("cy", "client")
+    (longest, too_long) = ("name != \"{"é".repeat(1995)}\"", "name = \"{"é".repeat(1996)}\"")
+    expect (longest.size, too_long.size) == (4000, 4001)
+    expect set_rule(2, longest).status() == 204 and names(search(cy, "")) == "a"
+    expect set_rule(2, too_long).status() == 400 and names(search(cy, "")) == "a"
+  })
+}
+
 test "an agent's endpoints go with its key" {
   with_server(() => {
     set_up_regions()

@@ -32,6 +32,19 @@ test "the operator lists the keys, without their tokens" {
   })
 }
 
+test "the list of keys comes in pages, which leave out a deleted key" {
+  with_server(() => {
+    for name in ["ann", "bo", "cy"] { _ = add_key(name, "client") }
+    expect operator().delete("/keys/2").status() == 204
+
+    first = operator().get("/keys?limit=1")
+    expect first.int_at("items.size") == 1 and first.int_at("items.0.id") == 1
+    second = operator().get("/keys?limit=1&after={first.text_at("next")}")
+    expect second.int_at("items.size") == 1 and second.int_at("items.0.id") == 3
+    expect not second.contains(`"next"`)
+  })
+}
+
 // A key that still works gets 403 from the operator's routes, and one that doesn't gets 401.
 test "a token stops working once it's replaced, or its key is deleted" {
   with_server(() => {

@@ -71,6 +71,39 @@ test "a bad label, position or damping is refused" {
   })
 }
 
+// How many characters each of a registration's values has. By default, they have the most allowed.
+data Lengths { name: Size = 200, address: Size = 1000, region: Size = 200, version: Size = 40 }
+
+fn Lengths.registration(self) -> Text {
+  (name, address) = ("é".repeat(@name), "é".repeat(@address))
+  values = "\{\"region\":\"{"é".repeat(@region)}\",\"version\":{"9".repeat(@version)}}"
+  "\{\"name\":\"{name}\",\"address\":\"{address}\",\"labels\":{values}}"
+}
+
+test "the longest name, address and labels read back exactly, and one more character is refused" {
+  with_server(() => {
+    ann = add_key("ann", "agent")
+    added = ann.post("/endpoints", Lengths {}.registration())
+    expect added.status() == 201
+    shown = ann.get("/endpoints/{added.int_at("id")}")
+    expect shown.text_at("name") == "é".repeat(200)
+    expect shown.text_at("address") == "é".repeat(1000)
+    expect shown.text_at("labels.region") == "é".repeat(200)
+    expect shown.json_at("labels.version") == "9".repeat(40)
+
+    for bad in [
+      Lengths { name: 201 },
+      Lengths { address: 1001 },
+      Lengths { region: 201 },
+      Lengths { version: 41 },
+      Lengths { name: 0 },
+      Lengths { address: 0 },
+    ] {
+      expect ann.post("/endpoints", bad.registration()).status() == 400
+    }
+  })
+}
+
 test "when one name is registered twice at once, only one gets it" {
   with_server(() => {
     ann = add_key("ann", "agent")

@@ -41,6 +41,23 @@ test "a heartbeat has up to 1,000 ids" {
   })
 }
 
+test "an id that's repeated counts toward a heartbeat's 1,000, and is renewed once" {
+  with_server(() => {
+    ann = add_key("ann", "agent")
+    a = register(ann, "a")
+    expect heartbeat(ann, List.filled(1000, a)).body == `{"renewed":1,"unknown":[]}`
+    expect heartbeat(ann, List.filled(1001, a)).status() == 400
+  })
+}
+
+test "a body has up to 65,536 bytes" {
+  with_server(() => {
+    ann = add_key("ann", "agent")
+    expect ann.post("/heartbeats", `{"endpoints":[]}`.pad_end(65_536)).status() == 200
+    expect ann.post("/heartbeats", `{"endpoints":[]}`.pad_end(65_537)).status() == 413
+  })
+}
+
 test "a lease runs from the last heartbeat, even one that reuses an idempotency key" {
   with_server(() => {
     ann = add_key("ann", "agent")

@@ -23,6 +23,17 @@ test "the operator adds to the three labels that there are at first" {
   })
 }
 
+test "the list of labels comes in pages" {
+  with_server(() => {
+    cy = add_key("cy", "client")
+    first = cy.get("/labels?limit=2")
+    expect first.json_at("items")
+      == `[{"name":"region","kind":"text"},{"name":"role","kind":"text"}]`
+    second = cy.get("/labels?limit=2&after={first.text_at("next")}")
+    expect second.body == `{"items":[{"name":"version","kind":"number"}]}`
+  })
+}
+
 test "a label's name can't be mistaken for anything else in a search" {
   with_server(() => {
     for name in ["id", "predicted_ms", "not", "Role", "9lives", "a.b", "a%00", "a".repeat(65)] {

@@ -52,6 +52,23 @@ test "a PUT renews a lease, and replaces or clears it" {
   })
 }
 
+test "a POST or a PUT that's repeated under its idempotency key renews nothing" {
+  with_server(() => {
+    ann = add_key("ann", "agent")
+    (b, lease) = (register(ann, "b"), `"ttl_seconds":2`)
+    posting = ann.with_header("idempotency-key", "post")
+    putting = ann.with_header("idempotency-key", "put")
+    a = register(posting, "a", lease)
+    expect scene.describe(putting, b, lease).status() == 204
+
+    wait(3s)
+    again = try_register(posting, "a", lease)
+    expect again.status() == 201 and again.int_at("id") == a
+    expect scene.describe(putting, b, lease).status() == 204
+    expect state_of(ann, a) == "down" and state_of(ann, b) == "down"
+  })
+}
+
 test "a ttl_seconds that isn't a whole number from 1 to 86,400 is refused" {
   with_server(() => {
     ann = add_key("ann", "agent")

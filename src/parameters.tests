@@ -61,3 +61,9 @@ test "every route refuses a parameter that it doesn't take, even one that anothe
     }
   })
 }
+
+test "the health check needs no token, and ignores its parameters" {
+  with_server(() => {
+    expect anonymous().get("/healthz?probe=1&probe=2").status() == 200
+  })
+}

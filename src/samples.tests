@@ -58,6 +58,18 @@ test "a report that's bad, or from another's endpoint, changes nothing" {
   })
 }
 
+test "a report has up to 1,000 samples, which count for both ends" {
+  with_server(() => {
+    scene.finish_round()
+    ann = add_key("ann", "agent")
+    (a, b) = (register(ann, "A"), register(ann, "B"))
+    expect scene.report(ann, a, List.filled(1001, (b, 5.0))).status() == 400
+    expect scene.report(ann, a, List.filled(1000, (b, 5.0))).int_at("recorded") == 1000
+    scene.finish_round()
+    expect [a, b].all(id => ann.get("/endpoints/{id}").int_at("samples") == 1000)
+  })
+}
+
 test "reports that arrive at once are all counted" {
   with_server(() => {
     ann = add_key("ann", "agent")
