@@ -12,40 +12,54 @@ import ./space { Position }
 pub type Origin = position(Position) | endpoint(Int)
 pub Origin is Json { tag = :untagged }
 
+// What a lookup asks, which each of its later pages has to repeat.
+pub data Question { origin: Origin, search: Text, state: Wanted }
+
 // `after` is the last row's distance and id, as db_query writes them. A client could forge any of
 // this, but that only picks another place among the endpoints that it may see. One from before
 // there were leases has no `state`.
-pub data Cursor is Json {
+pub data Cursor {
   round: Int,
-  from: Origin,
+  origin: Origin,
   search_digest: Text,
   state: Wanted = :up,
   after: Text,
 }
 
+pub Cursor is Json { origin as "from" }
+
 // A cursor has this in place of its search, which may already take up most of a request.
-pub fn digest(search: Str) -> Text { codec.hex(sha256.sha256(search)[..16]) }
+fn digest(search: Str) -> Text { codec.hex(sha256.sha256(search)[..16]) }
+
+pub spec fn Cursor.is_for(self, question: Question) -> Bool {
+  @origin == question.origin
+    and @search_digest == digest(question.search)
+    and @state == question.state
+}
+
+pub fn Cursor.new(question: Question, round: Int, after: Str) -> Cursor {
+  claim result.is_for(question) and result.round == round and result.after == after
+
+  Question { origin, search, state } = question
+  Cursor { round, origin, search_digest: digest(search), state, after }
+}
 
 pub fn Cursor.encode(self) -> Text { codec.base64_url(json.encode(self)) }
 
-// Reads the cursor of a client that says it's at `from`, and asks for `search` and `state`.
-pub fn decode(text: Str, from: Origin, search: Str, state: Wanted) -> Cursor {
-  claim succeeds
-    == (try_decode(text) is some(sent)
-      and sent.from == from
-      and sent.search_digest == digest(search)
-      and sent.state == state)
+// Fails with 400 unless `text` is the `next` of a page that asked the same question.
+pub fn decode(text: Str, question: Question) -> Cursor {
+  claim succeeds == (try_decode(text) is some(sent) and sent.is_for(question))
   claim if succeeds { identical(try_decode(text), some(result)) }
 
   cursor = try_decode(text) else fail error.bad_request("`after` isn't a page's `next`.")
-  if cursor.from != from { fail other_origin(cursor.from, from) }
+  if cursor.origin != question.origin { fail other_origin(cursor.origin, question.origin) }
   error.check(
-    cursor.search_digest == digest(search),
+    cursor.search_digest == digest(question.search),
     "Every page of a lookup has to have the same search.",
     code: "search_changed",
   )
   error.check(
-    cursor.state == state,
+    cursor.state == question.state,
     "Every page of a lookup has to ask for the same state.",
     code: "state_changed",
   )
@@ -84,16 +98,15 @@ test "a cursor reads back exactly, for its own origin, search and state alone" (
     :endpoint(id),
     :endpoint(id ^ 1),
   ]
-  from = origins[each(0, 2)]
-  cursor = Cursor { round, from, search_digest: digest(search), state, after }
-  expect decode(cursor.encode(), from, search, state) == cursor
-  for other in origins.filter(other => other != from) {
-    expect decode(cursor.encode(), other, search, state) fails error.Error { status: 400, .. }
-  }
+  asked = Question { origin: origins[each(0, 2)], search, state }
+  cursor = Cursor(asked, round, after)
+  expect decode(cursor.encode(), asked) == cursor
 
-  expect decode(cursor.encode(), from, search + "0", state) fails error.Error { status: 400, .. }
-  for other in Wanted.all.filter(other => other != state) {
-    expect decode(cursor.encode(), from, search, other) fails error.Error { status: 400, .. }
+  changed = origins.map(origin => Question { ..asked, origin })
+    + Wanted.all.map(other => Question { ..asked, state: other })
+    + [Question { ..asked, search: search + "0" }]
+  for other in changed.filter(other => other != asked) {
+    expect decode(cursor.encode(), other) fails error.Error { status: 400, .. }
   }
 }
 
@@ -102,6 +115,6 @@ test "a position's cursor keeps its form" {
   written = codec.base64_url(
     `{"round":7,"from":{"x":1.5,"y":0,"z":-2},"search_digest":"e3b0c44298fc1c149afbf4c8996fb924","state":"up","after":"a"}`
   )
-  from = Origin.position(space.Vector { x: 1.5, y: 0.0, z: -2.0 })
-  expect decode(written, from, "", :up).encode() == written
+  origin = Origin.position(space.Vector { x: 1.5, y: 0.0, z: -2.0 })
+  expect decode(written, Question { origin, search: "", state: :up }).encode() == written
 }

@@ -10,7 +10,7 @@ import server/http { SignedIn }
 import server/verbs { Verbs }
 import ./abandoned
 import ./access { Bearer, Viewer }
-import ./cursors { Cursor, Origin }
+import ./cursors { Cursor, Origin, Question }
 import ./fields
 import ./labels { Label }
 import ./layouts { Located }
@@ -27,8 +27,8 @@ pub fn add_routes(edit router: http.Router<Bearer>) {
 type Coordinate = F64 where it.abs() <= space.reach, "must be within 100000 of 0"
 type PageSize = Int where 1 <= it <= 100
 
-// parameters.stet lists these names too.
-data Lookup {
+// A lookup as it's written in the query string. parameters.stet lists these names too.
+data Query {
   search: Text = "",
   state: Wanted = :up,
   from: Text?,
@@ -40,9 +40,9 @@ data Lookup {
 }
 
 // An empty `from` or coordinate is refused, and not taken as left out.
-Lookup is http.Query { null_is_none = false }
+Query is http.Query { null_is_none = false }
 
-fn Lookup.origin(self) -> Origin {
+fn Query.origin(self) -> Origin {
   // It's refused unless it has just an id, or just all three coordinates.
   claim succeeds == match @from {
     some(text) => @x is none and @y is none and @z is none and text.to_int() is not none
@@ -79,19 +79,30 @@ fn bad_from(why: error.Sentence) -> error.Error { error.with_field(error.bad_req
 data Match is Json { endpoint: Located, predicted_ms: F64 }
 data Matches is Json { items: List<Match>, next: Text? }
 
-fn look_up_in_turn(caller: SignedIn<Bearer>, lookup: Lookup) -> Matches {
-  claim before look_up(_, _, asked, origin) {
-    identical(asked, lookup) and origin == lookup.origin()
+// A request for one page. `after` is empty for the first.
+data Lookup { question: Question, limit: PageSize, after: Text }
+
+fn Query.lookup(self) -> Lookup {
+  claim if succeeds {
+    result.question == Question { origin: @origin(), search: @search, state: @state }
+      and (result.limit, result.after) == (@limit, @after)
   }
 
-  from = lookup.origin()
+  question = Question { origin: @origin(), search: @search, state: @state }
+  Lookup { question, limit: @limit, after: @after }
+}
+
+fn look_up_in_turn(caller: SignedIn<Bearer>, query: Query) -> Matches {
+  claim before look_up(_, _, asked) { asked == query.lookup() }
+
+  lookup = query.lookup()
   turns.run(
     caller.id.account(),
-    turn => abandoned.snapshot(turn, tx => look_up(caller, edit tx, lookup, from)),
+    turn => abandoned.snapshot(turn, tx => look_up(caller, edit tx, lookup)),
   )
 }
 
-fn look_up(caller: SignedIn<Bearer>, edit tx: Tx, lookup: Lookup, from: Origin) -> Matches {
+fn look_up(caller: SignedIn<Bearer>, edit tx: Tx, lookup: Lookup) -> Matches {
   // What's named, what's ranked and what's shown all come from the caller's own rows. A proof can't
   // see what their SQL does, so that's tested against a model.
   claim before layouts.locate(rows, _) {
@@ -108,8 +119,8 @@ fn look_up(caller: SignedIn<Bearer>, edit tx: Tx, lookup: Lookup, from: Origin) 
 
   claim before candidates(rows, state, _, position) {
     any layouts.locate(_, _) returned located { identical(located, rows) }
-      and state == lookup.state
-      and match from {
+      and state == lookup.question.state
+      and match lookup.question.origin {
         :position(sent) => position == sent
         :endpoint(id) => any position_of(_, _, _, _, named) returned found {
           named == id and position == found
@@ -139,12 +150,8 @@ fn look_up(caller: SignedIn<Bearer>, edit tx: Tx, lookup: Lookup, from: Origin) 
   // A later page has the positions of its cursor's round, and passes that round on.
   claim before layouts.locate(_, round) {
     if not lookup.after.is_empty() {
-      any cursors.decode(text, origin, search, state) returned cursor {
-        text == lookup.after
-          and origin == from
-          and search == lookup.search
-          and state == lookup.state
-          and cursor.round == round
+      any cursors.decode(text, question) returned cursor {
+        text == lookup.after and question == lookup.question and cursor.round == round
       }
     }
   }
@@ -152,46 +159,41 @@ fn look_up(caller: SignedIn<Bearer>, edit tx: Tx, lookup: Lookup, from: Origin) 
   claim before Cursor.encode(next) {
     every layouts.locate(_, round) returned _ { next.round == round }
       and layouts.locate returned _
-      and next.from == from
-      and next.search_digest == cursors.digest(lookup.search)
-      and next.state == lookup.state
+      and next.is_for(lookup.question)
   }
 
   viewer = access.viewer(caller, edit tx)
-  search = if lookup.search.is_blank() {
+  search = if lookup.question.search.is_blank() {
     filters.everything()
   } else {
-    filters.parse(lookup.search)
+    filters.parse(lookup.question.search)
   }
 
-  (round, after) = where_to_begin(edit tx, lookup, from)
+  (round, after) = where_to_begin(edit tx, lookup)
 
   // Only positions are as of that round. The rule, labels and states are always those of now.
   known = labels.declared(edit tx)
-  position = match from {
+  position = match lookup.question.origin {
     :position(sent) => sent
     :endpoint(id) => position_of(edit tx, viewer, known, round, id)
   }
 
   allowed = viewer.endpoints(known)
-  ranked = candidates(layouts.locate(allowed, round), lookup.state, known, position)
+  ranked = candidates(layouts.locate(allowed, round), lookup.question.state, known, position)
   query = db_query.build("candidates", search, nearest_first, _ => ranked)
   page = query.page_in<Rank>(edit tx, db.PageRequest { after, limit: lookup.limit })
 
   shown = layouts.locate(viewer.endpoints_among(page.items.map(rank => rank.id), known), round)
-  search_digest = cursors.digest(lookup.search)
   Matches {
     items: matches(edit tx, shown, page.items),
-    next: page.next.map(
-      last => Cursor { round, from, search_digest, state: lookup.state, after: last }.encode()
-    ),
+    next: page.next.map(last => Cursor(lookup.question, round, last).encode()),
   }
 }
 
 // Returns the round whose positions to rank by, and the place in that ranking.
-fn where_to_begin(edit tx: Tx, lookup: Lookup, from: Origin) -> (Int, Text?) {
+fn where_to_begin(edit tx: Tx, lookup: Lookup) -> (Int, Text?) {
   if lookup.after.is_empty() { return (layouts.latest_round(edit tx), none) }
-  cursor = cursors.decode(lookup.after, from, lookup.search, lookup.state)
+  cursor = cursors.decode(lookup.after, lookup.question)
   if not layouts.is_kept(edit tx, cursor.round) {
     fail error.new(
       410,
