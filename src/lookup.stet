@@ -3,26 +3,28 @@
 import error
 import filters
 import json { Json }
-import sql { Row }
-import server/db { Page, Tx }
+import sql
+import server/db { Tx }
 import server/db_query
 import server/http { SignedIn }
 import server/verbs { Verbs }
 import ./abandoned
 import ./access { Bearer, Viewer }
 import ./cursors { Cursor, Origin, Question }
-import ./fields
-import ./labels { Label }
-import ./layouts { Located }
+import ./labels
+import ./layouts
 import ./leases { Wanted }
-import ./space { Position, Vector }
+import ./ranking { Match, Rank, View }
+import ./space { Vector }
 import ./turns
 
 // With a time limit of their own, lookups don't count among the requests that the server runs at
 // once. Otherwise those that are waiting for a turn could keep all other requests out.
 pub fn add_routes(edit router: http.Router<Bearer>) {
-  router.with(http.Options { time_limit: 30s }, slow => slow.read("GET /lookup", look_up_in_turn))
+  router.with(http.Options { time_limit: 30s }, slow => slow.read("GET /lookup", answer))
 }
+
+// ## Reading a request
 
 type Coordinate = F64 where it.abs() <= space.reach, "must be within 100000 of 0"
 type PageSize = Int where 1 <= it <= 100
@@ -76,9 +78,6 @@ fn Query.origin(self) -> Origin {
 
 fn bad_from(why: error.Sentence) -> error.Error { error.with_field(error.bad_request(why), "from") }
 
-data Match is Json { endpoint: Located, predicted_ms: F64 }
-data Matches is Json { items: List<Match>, next: Text? }
-
 // A request for one page. `after` is empty for the first.
 data Lookup { question: Question, limit: PageSize, after: Text }
 
@@ -92,102 +91,43 @@ fn Query.lookup(self) -> Lookup {
   Lookup { question, limit: @limit, after: @after }
 }
 
-fn look_up_in_turn(caller: SignedIn<Bearer>, query: Query) -> Matches {
+// ## Answering it
+
+data Matches is Json { items: List<Match>, next: Text? }
+
+fn answer(caller: SignedIn<Bearer>, query: Query) -> Matches {
   claim before look_up(_, _, asked) { asked == query.lookup() }
 
   lookup = query.lookup()
-  turns.run(
-    caller.id.account(),
-    turn => abandoned.snapshot(turn, tx => look_up(caller, edit tx, lookup)),
-  )
+  turns.run(caller.id.account(), turn => abandoned.snapshot(turn, tx => {
+    claim before look_up(_, whose, _) { is_viewer_of(caller, whose) }
+
+    viewer = access.viewer(caller, edit tx)
+    look_up(edit tx, viewer, lookup)
+  }))
 }
 
-fn look_up(caller: SignedIn<Bearer>, edit tx: Tx, lookup: Lookup) -> Matches {
-  // What's named, what's ranked and what's shown all come from the caller's own rows. A proof can't
-  // see what their SQL does, so that's tested against a model.
-  claim before layouts.locate(rows, _) {
-    any access.viewer(who, _) returned own {
-      identical(who, caller)
-        and (any Viewer.endpoints(whose, _) returned all {
-          identical(whose, own) and identical(all, rows)
-        }
-          or any Viewer.endpoints_among(whose, _, _) returned few {
-            identical(whose, own) and identical(few, rows)
-          })
-    }
+fn look_up(edit tx: Tx, viewer: Viewer, lookup: Lookup) -> Matches {
+  claim before layouts.locate(rows, round) {
+    are_visible_to(viewer, rows) and is_round_of(lookup, round)
   }
 
-  claim before candidates(rows, state, _, position) {
-    any layouts.locate(_, _) returned located { identical(located, rows) }
-      and state == lookup.question.state
-      and match lookup.question.origin {
-        :position(sent) => position == sent
-        :endpoint(id) => any position_of(_, _, _, _, named) returned found {
-          named == id and position == found
-        }
-      }
-  }
+  claim before View.rank(_, _, question, _, _) { question == lookup.question }
+  claim if succeeds { is_ranked_page(result.items) }
+  claim before Cursor.encode(next) { continues(lookup, next) }
 
-  // The named endpoint is found in the same round as those that are ranked and shown.
-  claim before layouts.locate(_, round) {
-    every layouts.locate(_, earlier) returned _ { earlier == round }
-  }
-
-  claim before matches(_, rows, _) {
-    any layouts.locate(_, _) returned located { identical(located, rows) }
-  }
-
-  // The reply has the whole page that the database ranked, in its order.
-  claim if succeeds {
-    any db_query.Query.page_in<Rank> returned page {
-      result.items.size == page.items.size and every i, rank in page.items {
-        result.items[i].endpoint.id == rank.id
-          and identical(result.items[i].predicted_ms, rank.predicted_ms)
-      }
-    }
-  }
-
-  // A later page has the positions of its cursor's round, and passes that round on.
-  claim before layouts.locate(_, round) {
-    if not lookup.after.is_empty() {
-      any cursors.decode(text, question) returned cursor {
-        text == lookup.after and question == lookup.question and cursor.round == round
-      }
-    }
-  }
-
-  claim before Cursor.encode(next) {
-    every layouts.locate(_, round) returned _ { next.round == round }
-      and layouts.locate returned _
-      and next.is_for(lookup.question)
-  }
-
-  viewer = access.viewer(caller, edit tx)
-  search = if lookup.question.search.is_blank() {
-    filters.everything()
-  } else {
-    filters.parse(lookup.question.search)
-  }
-
+  search = parse_search(lookup.question.search)
   (round, after) = where_to_begin(edit tx, lookup)
-
-  // Only positions are as of that round. The rule, labels and states are always those of now.
-  known = labels.declared(edit tx)
-  position = match lookup.question.origin {
-    :position(sent) => sent
-    :endpoint(id) => position_of(edit tx, viewer, known, round, id)
-  }
-
-  allowed = viewer.endpoints(known)
-  ranked = candidates(layouts.locate(allowed, round), lookup.question.state, known, position)
-  query = db_query.build("candidates", search, nearest_first, _ => ranked)
-  page = query.page_in<Rank>(edit tx, db.PageRequest { after, limit: lookup.limit })
-
-  shown = layouts.locate(viewer.endpoints_among(page.items.map(rank => rank.id), known), round)
+  view = View { viewer, round, known: labels.declared(edit tx) }
+  page = view.rank(edit tx, lookup.question, search, db.PageRequest { after, limit: lookup.limit })
   Matches {
-    items: matches(edit tx, shown, page.items),
+    items: view.matches(edit tx, page.items),
     next: page.next.map(last => Cursor(lookup.question, round, last).encode()),
   }
+}
+
+fn parse_search(search: Str) -> filters.Filter {
+  if search.is_blank() { filters.everything() } else { filters.parse(search) }
 }
 
 // Returns the round whose positions to rank by, and the place in that ranking.
@@ -205,68 +145,35 @@ fn where_to_begin(edit tx: Tx, lookup: Lookup) -> (Int, Text?) {
   (cursor.round, cursor.after)
 }
 
-// An endpoint that the caller's rule hides gets the same 404 as one that doesn't exist.
-fn position_of(edit tx: Tx, viewer: Viewer, known: [Label], round: Int, id: Int) -> Position {
-  claim before Viewer.endpoints_among(_, ids, _) { ids == [id] }
-  claim if succeeds {
-    any Tx.one<Position> returned found { found == some(result) }
-  }
+// ## What the claims mean
 
-  named = layouts.locate(viewer.endpoints_among([id], known), round)
-  error.found(tx.one<Position>("select x, y, z from {named}"))
+spec fn is_viewer_of(caller: SignedIn<Bearer>, viewer: Viewer) -> Bool {
+  any access.viewer(who, _) returned found { identical(who, caller) and identical(found, viewer) }
 }
 
-const nearest_first: List<filters.Sort> = [
-  filters.Sort { path: ["predicted_ms"] },
-  filters.Sort { path: ["id"] },
-]
-
-data Candidate is Row {
-  id: Int,
-  agent_id: Int,
-  name: Text,
-  address: Text,
-  labels: json.AsText<labels.Values>,
-  samples: Int,
-  predicted_ms: F64,
-}
-
-// Each difference is rounded to a nanosecond before it's squared. Postgres fails a product that
-// underflows, so otherwise one endpoint at 1e-200 would break every lookup from the origin.
-fn candidates(
-  visible: sql.Rows<Located>,
-  wanted: Wanted,
-  known: [Label],
-  from: Position,
-) -> db_query.Table {
-  rows: sql.Rows<Candidate> = """
-    select id, agent_id, name, address, labels, samples,
-      sqrt(
-        round((x - {from.x}) * 1e6) ^ 2 + round((y - {from.y}) * 1e6) ^ 2 + round((z - {from.z}) * 1e6) ^ 2
-      ) / 1e6 as predicted_ms
-    from {visible} where state = any({wanted.states})
-    """
-
-  var searchable = fields.of_endpoint<Candidate>(known)
-  searchable.push(db_query.column("samples", :int))
-  searchable.push(db_query.column("predicted_ms", :float))
-  db_query.table(rows, searchable, rule: filters.everything())
-}
-
-data Rank is Row { id: Int, predicted_ms: F64 }
-
-fn matches(edit tx: Tx, shown: sql.Rows<Located>, ranks: [Rank]) -> List<Match> {
-  // The reply keeps the database's order, and drops nothing.
-  claim if succeeds {
-    result.size == ranks.size and every i, rank in ranks {
-      result[i].endpoint.id == rank.id and identical(result[i].predicted_ms, rank.predicted_ms)
+// What's named, what's ranked and what's shown all come from the viewer's own rows. A proof can't
+// see what their SQL does, so that's tested against a model.
+spec fn are_visible_to(viewer: Viewer, rows: sql.Rows<access.Endpoints>) -> Bool {
+  any Viewer.endpoints(whose, _) returned all { identical(whose, viewer) and identical(all, rows) }
+    or any Viewer.endpoints_among(whose, _, _) returned few {
+      identical(whose, viewer) and identical(few, rows)
     }
-  }
+}
 
-  found = tx.all<Located>("select * from {shown}")
-  ranks.map(rank => Match {
-    endpoint: found.first_where(endpoint => endpoint.id == rank.id)
-      else panic("both reads see one snapshot"),
-    predicted_ms: rank.predicted_ms,
-  })
+// A lookup uses one round throughout, and on a later page that's its cursor's.
+spec fn is_round_of(lookup: Lookup, round: Int) -> Bool {
+  every layouts.locate(_, earlier) returned _ { earlier == round }
+    and (lookup.after.is_empty() or any cursors.decode(text, question) returned cursor {
+      text == lookup.after and question == lookup.question and cursor.round == round
+    })
+}
+
+// These are the whole page that the database ranked, in its order.
+spec fn is_ranked_page(items: [Match]) -> Bool {
+  any db_query.Query.page_in<Rank> returned page { ranking.are_matches_of(items, page.items) }
+}
+
+// The cursor passes on the lookup's question, and the round that it used.
+spec fn continues(lookup: Lookup, next: Cursor) -> Bool {
+  next.is_for(lookup.question) and layouts.locate returned _ and is_round_of(lookup, next.round)
 }
