@@ -2,19 +2,15 @@
 // functions, so a handler can't forget a rule.
 
 import error
-import filters
 import json { Json }
 import keys
 import sql { Row }
 import server/auth
 import server/db { Tx }
-import server/db_query
 import server/http { SignedIn, Staff }
 import server/jobs_sql
 import server/tables
 import server/verbs
-import ./fields
-import ./labels { Label }
 
 // ## Callers
 
@@ -74,7 +70,7 @@ pub Agent is verbs.Caller<Bearer> {
 pub fn Agent.key_id(self) -> Int { @token.key_id }
 
 // Anyone who may look endpoints up.
-pub check Viewer { rule: Text }
+pub check Viewer { pub readonly rule: Text }
 
 pub Viewer is verbs.Caller<Bearer> {
   checks = ["token"]
@@ -92,7 +88,7 @@ pub fn viewer(caller: SignedIn<Bearer>, edit tx: Tx) -> Viewer {
 data StoredKey is Row { rule: Text, has_token: Bool }
 
 fn Token.stored_key(self) -> sql.Statement<StoredKey> {
-  "select rule, (token_hash = {@hash}) is true as has_token from {live_keys()} where id = {@key_id}"
+  "select rule, (token_hash = {@hash}) is true as has_token from {current_keys()} where id = {@key_id}"
 }
 
 fn accept(found: StoredKey?) -> Viewer {
@@ -116,13 +112,15 @@ ApiKeys is tables.Shared {
 }
 
 // A deleted key's rows stay until purge.stet has removed them, and nothing else reaches them.
-fn live_keys() -> sql.Writable<ApiKeys, sql.Everyone> { ApiKeys.rows().where("purge_at is null") }
+fn current_keys() -> sql.Writable<ApiKeys, sql.Everyone> {
+  ApiKeys.rows().where("purge_at is null")
+}
 
 fn deleted_keys() -> sql.Writable<ApiKeys, sql.Everyone> {
   ApiKeys.rows().where("purge_at is not null")
 }
 
-pub fn api_keys(_: Operator) -> sql.Writable<ApiKeys, sql.Everyone> { live_keys() }
+pub fn api_keys(_: Operator) -> sql.Writable<ApiKeys, sql.Everyone> { current_keys() }
 
 pub type Labels {}
 Labels is tables.Shared { name = "label" }
@@ -139,7 +137,8 @@ Endpoints is tables.Shared {
   fixed = ["agent_id", "x", "y", "z"]
 }
 
-fn live_endpoints() -> sql.Writable<Endpoints, sql.Everyone> {
+// Every endpoint, up or down, but those of deleted keys.
+fn registered_endpoints() -> sql.Writable<Endpoints, sql.Everyone> {
   Endpoints.rows().where("agent_id not in (select api_key.id from {deleted_keys()})")
 }
 
@@ -189,6 +188,19 @@ Coordinates is tables.Shared { name = "coordinates" }
 
 pub fn coordinates() -> sql.Rows<Coordinates> { Coordinates.rows().read_only() }
 
+// ## Tables that package.stet keeps to one module each
+
+// `stored` also has the endpoints of deleted keys.
+pub data VisibilityTables { stored: sql.Rows<Endpoints>, registered: sql.Rows<Endpoints> }
+
+// Everyone's endpoints, before any rule is applied.
+pub fn for_visibility() -> VisibilityTables {
+  VisibilityTables {
+    stored: Endpoints.rows().read_only(),
+    registered: registered_endpoints().read_only(),
+  }
+}
+
 pub data RoundTables {
   endpoints: sql.Rows<Endpoints>,
   springs: sql.Rows<Springs>,
@@ -196,10 +208,10 @@ pub data RoundTables {
   coordinates: sql.Writable<Coordinates, sql.Everyone>,
 }
 
-// Everyone's rows, with no caller. package.stet lets only rounds.stet call this.
+// Everyone's rows, with no caller.
 pub fn for_rounds() -> RoundTables {
   RoundTables {
-    endpoints: live_endpoints().read_only(),
+    endpoints: registered_endpoints().read_only(),
     springs: Springs.rows().read_only(),
     layouts: Layouts.rows(),
     coordinates: Coordinates.rows(),
@@ -212,7 +224,7 @@ pub data PurgeTables {
   endpoints: sql.Writable<Endpoints, sql.Everyone>,
 }
 
-// What's left of deleted keys. package.stet lets only purge.stet call this.
+// What's left of deleted keys.
 pub fn for_purge() -> PurgeTables {
   PurgeTables {
     times: jobs_sql.times(ApiKeys.whole(), "purge_at", key: "id"),
@@ -226,47 +238,12 @@ pub data RemovalTables {
   stray_heartbeats: sql.Writable<Heartbeats, sql.Everyone>,
 }
 
-// Every agent's rows, with no caller. package.stet lets only removal.stet call this.
+// Every agent's rows, with no caller.
 pub fn for_removal() -> RemovalTables {
   RemovalTables {
-    endpoints: live_endpoints(),
+    endpoints: registered_endpoints(),
     stray_heartbeats: Heartbeats.rows().where(
       "not exists (select 1 from {Endpoints.rows()} where endpoint.id = heartbeat.endpoint_id)"
     ),
   }
-}
-
-// ## Visibility rules
-
-data Allowed is Row { id: Int }
-
-// Returns the endpoints that pass the viewer's rule. Don't narrow these by id. Postgres expects
-// hardly any to pass a rule on labels, so it may then test them all again for each of the ids.
-pub fn Viewer.endpoints(self, known: [Label]) -> sql.Rows<Endpoints> {
-  allowed = @allowed(Endpoints.rows().read_only(), known)
-  live_endpoints().read_only().where("id in (select allowed.id from {allowed} allowed)")
-}
-
-// Returns those of them that have one of `ids`. The array makes Postgres apply the rule just once.
-pub fn Viewer.endpoints_among(self, ids: [Int], known: [Label]) -> sql.Rows<Endpoints> {
-  allowed = @allowed(Endpoints.rows().read_only().where("id = any({ids})"), known)
-  live_endpoints().read_only().where("id = any(array(select allowed.id from {allowed} allowed))")
-}
-
-fn Viewer.allowed(self, among: sql.Rows<Endpoints>, known: [Label]) -> sql.Rows<Allowed> {
-  query =
-    db_query.build("endpoints", filters.everything(), [], _ => under_rule(among, @rule, known))
-  query.rows<Allowed>()
-}
-
-// Fails with a 400 that says what's wrong, if `rule` can't be applied.
-pub fn check_rule(rule: Str, known: [Label]) {
-  db_query.check_rule("endpoints", _ => under_rule(Endpoints.rows().read_only(), rule, known))
-}
-
-// A rule can't name a prediction, since the caller chooses the position that it's made from.
-fn under_rule(among: sql.Rows<Endpoints>, rule: Str, known: [Label]) -> db_query.Table {
-  from among
-
-  db_query.table(among, fields.of_endpoint<Endpoints>(known), filters.parse(rule))
 }

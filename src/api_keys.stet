@@ -9,6 +9,7 @@ import server/row
 import server/verbs { Verbs }
 import ./access { Bearer, Operator, Role }
 import ./labels
+import ./visibility
 
 pub fn add_routes(edit router: http.Router<Bearer>) {
   router.read("GET /keys", list_keys)
@@ -35,7 +36,7 @@ type Rule = Text where it.size <= 4000
 data NewKey is Json { name: KeyName, role: KeyRole, rule: Rule }
 
 fn issue_key(operator: Operator, edit tx: Tx, new: NewKey) -> http.Response {
-  access.check_rule(new.rule, labels.declared(edit tx))
+  visibility.check_rule(new.rule, labels.declared(edit tx))
   token = auth.new_token()
   id = row.required(tx.execute_one<Int>("""
     insert into {access.api_keys(operator)} (name, role, rule, token_hash)
@@ -48,7 +49,7 @@ fn issue_key(operator: Operator, edit tx: Tx, new: NewKey) -> http.Response {
 data NewRule is Json { rule: Rule }
 
 fn set_rule(operator: Operator, edit tx: Tx, id: Int, new: NewRule) {
-  access.check_rule(new.rule, labels.declared(edit tx))
+  visibility.check_rule(new.rule, labels.declared(edit tx))
   tx.must_change("update {access.api_keys(operator)} set rule = {new.rule} where id = {id}")
 }
 

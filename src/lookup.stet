@@ -17,6 +17,7 @@ import ./leases { Wanted }
 import ./ranking { Match, Rank, View }
 import ./space { Vector }
 import ./turns
+import ./visibility
 
 // With a time limit of their own, lookups don't count among the requests that the server runs at
 // once. Otherwise those that are waiting for a turn could keep all other requests out.
@@ -154,8 +155,10 @@ spec fn is_viewer_of(caller: SignedIn<Bearer>, viewer: Viewer) -> Bool {
 // What's named, what's ranked and what's shown all come from the viewer's own rows. A proof can't
 // see what their SQL does, so that's tested against a model.
 spec fn are_visible_to(viewer: Viewer, rows: sql.Rows<access.Endpoints>) -> Bool {
-  any Viewer.endpoints(whose, _) returned all { identical(whose, viewer) and identical(all, rows) }
-    or any Viewer.endpoints_among(whose, _, _) returned few {
+  any visibility.endpoints(whose, _) returned all {
+    identical(whose, viewer) and identical(all, rows)
+  }
+    or any visibility.endpoints_among(whose, _, _) returned few {
       identical(whose, viewer) and identical(few, rows)
     }
 }

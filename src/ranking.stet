@@ -13,15 +13,18 @@ import ./labels { Label }
 import ./layouts { Located }
 import ./leases { Wanted }
 import ./space { Position }
+import ./visibility
 
 // The endpoints that a viewer may see, where one round left them. Only positions and samples are as
 // of that round. The rule, labels and states are always those of now.
 pub data View { viewer: Viewer, round: Int, known: List<Label> }
 
-fn View.endpoints(self) -> sql.Rows<Located> { layouts.locate(@viewer.endpoints(@known), @round) }
+fn View.endpoints(self) -> sql.Rows<Located> {
+  layouts.locate(visibility.endpoints(@viewer, @known), @round)
+}
 
 fn View.endpoints_among(self, ids: [Int]) -> sql.Rows<Located> {
-  layouts.locate(@viewer.endpoints_among(ids, @known), @round)
+  layouts.locate(visibility.endpoints_among(@viewer, ids, @known), @round)
 }
 
 spec fn were_located(rows: sql.Rows<Located>) -> Bool {
@@ -60,7 +63,7 @@ pub fn View.rank(
 
 // An endpoint that the caller's rule hides gets the same 404 as one that doesn't exist.
 fn View.position_of(self, edit tx: Tx, id: Int) -> Position {
-  claim before Viewer.endpoints_among(_, ids, _) { ids == [id] }
+  claim before visibility.endpoints_among(_, ids, _) { ids == [id] }
   claim if succeeds {
     any Tx.one<Position> returned found { found == some(result) }
   }

@@ -10,6 +10,7 @@ import ./access { Agent, Bearer, Springs, Viewer }
 import ./labels
 import ./leases { State }
 import ./springs { Latency, Spring }
+import ./visibility
 
 pub fn add_routes(edit router: http.Router<Bearer>) {
   router.change("POST /endpoints/:id/samples", report)
@@ -35,7 +36,7 @@ fn report(agent: Agent, edit tx: Tx, id: Int, new: Report) -> Receipt {
   peers = Set.of(new.samples.map(sample => sample.to)).keys()
   error.check(not peers.has(id), "An endpoint can't report a time to itself.")
 
-  named = agent.viewer.endpoints_among(peers, labels.declared(edit tx))
+  named = visibility.endpoints_among(agent.viewer, peers, labels.declared(edit tx))
   found = tx.all<Peer>("select id, state from {leases.of(named)}")
   up = Set.of(found.filter(peer => peer.state == :up).map(peer => peer.id))
   down = Set.of(found.filter(peer => peer.state == :down).map(peer => peer.id))
@@ -68,7 +69,7 @@ fn make_room(
   if has_room(edit tx, own, new_peers) { return }
   peers = tx.all<Int>("select to_id from {own}")
   known = labels.declared(edit tx)
-  visible = tx.all<Int>("select id from {viewer.endpoints_among(peers, known)}")
+  visible = tx.all<Int>("select id from {visibility.endpoints_among(viewer, peers, known)}")
   tx.execute("delete from {own} where to_id <> all({visible})")
   if not has_room(edit tx, own, new_peers) {
     fail error.conflict("An endpoint can only report to {max_peers} peers.", code: "quota")

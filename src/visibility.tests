@@ -1,3 +1,5 @@
+import json
+import keys
 import server/scenarios { Reply }
 import ./scene { add_key, at, names, operator, register, search, with_server }
 
