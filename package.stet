@@ -7,6 +7,7 @@ limits src/main.stet
 
   // One file says which rows a statement can reach. Plain SQL can reach any (stet doc POSTGRES).
   only src/access may use server/tables
+  only src/callers may use src/access.find_token_owner, src/access.for_token_checks
   only src/visibility may use src/access.for_visibility
   only src/rounds may use src/access.for_rounds
   only src/purge may use src/access.for_purge

@@ -7,7 +7,8 @@ import server/http
 import server/owned
 import server/row
 import server/verbs { Verbs }
-import ./access { Bearer, Operator, Role }
+import ./access
+import ./callers { Bearer, Operator, Role }
 import ./labels
 import ./visibility
 

@@ -8,7 +8,8 @@ import server/http { Created }
 import server/owned
 import server/row
 import server/verbs { Verbs }
-import ./access { Agent, Bearer }
+import ./access
+import ./callers { Agent, Bearer }
 import ./labels
 import ./layouts { Located }
 import ./leases { RemoveAfterSeconds, TtlSeconds }
@@ -26,12 +27,12 @@ pub fn add_routes(edit router: http.Router<Bearer>) {
 const max_per_agent = 10_000
 
 fn list_endpoints(agent: Agent, edit tx: Tx, paging: owned.Wanted<100>) -> Page<Located> {
-  own = layouts.locate(agent.endpoints().read_only(), layouts.latest_round(edit tx))
+  own = layouts.locate(access.endpoints_of(agent).read_only(), layouts.latest_round(edit tx))
   tx.page<Located>(own, "id", paging.page())
 }
 
 fn show_endpoint(agent: Agent, edit tx: Tx, id: Int) -> Located {
-  wanted = agent.endpoints().read_only().where("id = {id}")
+  wanted = access.endpoints_of(agent).read_only().where("id = {id}")
   located = layouts.locate(wanted, layouts.latest_round(edit tx))
   error.found(tx.one<Located>("select * from {located}"))
 }
@@ -54,12 +55,13 @@ data Registered is Json, Row { id: Int }
 fn register(agent: Agent, edit tx: Tx, new: NewEndpoint) -> Created<Registered> {
   labels.check_values(labels.declared(edit tx), new.labels)
   leases.check_terms(new.ttl_seconds, new.remove_after_seconds)
-  if row.required(tx.one<Int>("select count(*) from {agent.endpoints()}")) >= max_per_agent {
+  if row.required(tx.one<Int>("select count(*) from {access.endpoints_of(agent)}"))
+      >= max_per_agent {
     fail error.conflict("A key can only have {max_per_agent} endpoints.", code: "quota")
   }
 
   added = tx.execute_one<Registered>("""
-    insert into {agent.endpoints()}
+    insert into {access.endpoints_of(agent)}
       (agent_id, name, address, labels, damping, x, y, z, ttl_seconds, remove_after_seconds, renewed_at)
     values (
       {agent.key_id()}, {new.name}, {new.address}, {json.AsText(new.labels)}, {new.damping},
@@ -86,7 +88,7 @@ fn describe(agent: Agent, edit tx: Tx, id: Int, new: Description) {
   labels.check_values(labels.declared(edit tx), new.labels)
   leases.check_terms(new.ttl_seconds, new.remove_after_seconds)
   tx.must_change("""
-    update {agent.endpoints()}
+    update {access.endpoints_of(agent)}
     set address = {new.address}, labels = {json.AsText(new.labels)}, damping = {new.damping},
       ttl_seconds = {new.ttl_seconds}, remove_after_seconds = {new.remove_after_seconds},
       renewed_at = clock_timestamp()
@@ -95,5 +97,5 @@ fn describe(agent: Agent, edit tx: Tx, id: Int, new: Description) {
 }
 
 fn deregister(agent: Agent, edit tx: Tx, id: Int) {
-  tx.must_change("delete from {agent.endpoints()} where id = {id}")
+  tx.must_change("delete from {access.endpoints_of(agent)} where id = {id}")
 }

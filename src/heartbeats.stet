@@ -8,7 +8,8 @@ import json { Json }
 import server/db { Tx }
 import server/http
 import server/verbs { Verbs }
-import ./access { Agent, Bearer }
+import ./access
+import ./callers { Agent, Bearer }
 
 pub fn add_routes(edit router: http.Router<Bearer>) { router.write("POST /heartbeats", receive) }
 
@@ -28,10 +29,17 @@ fn receive(agent: Agent, new: Heartbeat) -> Receipt {
 // Returns those of `ids` that are the agent's. One with no lease has nothing to save, since the PUT
 // that gives it one renews it too.
 fn renew(agent: Agent, edit tx: Tx, ids: [Int]) -> List<Int> {
-  (own, heartbeats) = agent.lock_to_renew(edit tx, ids)
+  // The token may be replaced during the wait for the locks, so it's checked after that.
+  claim before Tx.execute {
+    access.lock_to_renew returned _
+      and after access.lock_to_renew returned _ { Agent.check_token returned _ }
+  }
+
+  (own, heartbeats) = access.lock_to_renew(agent, edit tx, ids)
+  agent.check_token(edit tx)
   tx.execute("""
     insert into {heartbeats} (endpoint_id, renewed_at)
-    select id, clock_timestamp() from {agent.endpoints()}
+    select id, clock_timestamp() from {access.endpoints_of(agent)}
     where id = any({own}) and ttl_seconds is not null
     on conflict (endpoint_id) do update set renewed_at = excluded.renewed_at
     """)

@@ -7,7 +7,8 @@ import server/db { Page, Tx }
 import server/http
 import server/owned
 import server/verbs { Verbs }
-import ./access { Bearer, Operator, Viewer }
+import ./access
+import ./callers { Bearer, Operator, Viewer }
 
 pub fn add_routes(edit router: http.Router<Bearer>) {
   router.query("GET /labels", list_labels)

@@ -9,7 +9,8 @@ import server/db_query
 import server/http { SignedIn }
 import server/verbs { Verbs }
 import ./abandoned
-import ./access { Bearer, Viewer }
+import ./access
+import ./callers { Bearer, Viewer }
 import ./cursors { Cursor, Origin, Question }
 import ./labels
 import ./layouts
@@ -103,7 +104,7 @@ fn answer(caller: SignedIn<Bearer>, query: Query) -> Matches {
   turns.run(caller.id.account(), turn => abandoned.snapshot(turn, tx => {
     claim before look_up(_, whose, _) { is_viewer_of(caller, whose) }
 
-    viewer = access.viewer(caller, edit tx)
+    viewer = callers.viewer(caller, edit tx)
     look_up(edit tx, viewer, lookup)
   }))
 }
@@ -149,7 +150,7 @@ fn where_to_begin(edit tx: Tx, lookup: Lookup) -> (Int, Text?) {
 // ## What the claims mean
 
 spec fn is_viewer_of(caller: SignedIn<Bearer>, viewer: Viewer) -> Bool {
-  any access.viewer(who, _) returned found { identical(who, caller) and identical(found, viewer) }
+  any callers.viewer(who, _) returned found { identical(who, caller) and identical(found, viewer) }
 }
 
 // What's named, what's ranked and what's shown all come from the viewer's own rows. A proof can't

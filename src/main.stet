@@ -9,14 +9,14 @@ import server/config
 import server/db { Db, Tx }
 import server/http
 import ./abandoned
-import ./access { Bearer, Role }
 import ./api_keys
+import ./callers { Bearer, Role }
 import ./database
 import ./frozen
 import ./heartbeats
-import ./order
 import ./purge
 import ./removal
+import ./request_steps
 import ./rounds
 import ./samples
 import ./lookup
@@ -70,9 +70,9 @@ fn main() {
           host,
           port,
           http_config,
-          request => access.sign_in(request, admin_token),
+          request => callers.sign_in(request, admin_token),
           http.json_errors,
-          order: order.Steps {},
+          order: request_steps.Steps {},
           add_routes,
         )
       }

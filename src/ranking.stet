@@ -6,7 +6,7 @@ import json { Json }
 import sql { Row }
 import server/db { Page, Tx }
 import server/db_query
-import ./access { Viewer }
+import ./callers { Viewer }
 import ./cursors { Question }
 import ./fields
 import ./labels { Label }

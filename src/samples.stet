@@ -6,7 +6,8 @@ import server/db { Tx }
 import server/http
 import server/row
 import server/verbs { Verbs }
-import ./access { Agent, Bearer, Springs, Viewer }
+import ./access { Springs }
+import ./callers { Agent, Bearer, Viewer }
 import ./labels
 import ./leases { State }
 import ./springs { Latency, Spring }
@@ -32,7 +33,7 @@ data Receipt is Json { recorded: Int, unknown: List<Int>, down: List<Int> }
 data Peer is Row { id: Int, state: State }
 
 fn report(agent: Agent, edit tx: Tx, id: Int, new: Report) -> Receipt {
-  own = agent.springs_from(edit tx, id)
+  own = access.springs_from(agent, edit tx, id)
   peers = Set.of(new.samples.map(sample => sample.to)).keys()
   error.check(not peers.has(id), "An endpoint can't report a time to itself.")
 
@@ -94,6 +95,6 @@ fn with_samples(before: [Spring], from_id: Int, samples: [Sample]) -> List<Sprin
 
 // Forgets all that this endpoint has reported. What others have measured to it stays.
 fn withdraw(agent: Agent, edit tx: Tx, id: Int) {
-  own = agent.springs_from(edit tx, id)
+  own = access.springs_from(agent, edit tx, id)
   tx.execute("delete from {own}")
 }

@@ -2,7 +2,8 @@
 import filters
 import sql { Row }
 import server/db_query
-import ./access { Endpoints, Viewer }
+import ./access { Endpoints }
+import ./callers { Viewer }
 import ./fields
 import ./labels { Label }
 

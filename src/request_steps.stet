@@ -1,6 +1,6 @@
 // The steps that every request takes, whatever its route.
 import server/http
-import ./access { Bearer }
+import ./callers { Bearer }
 import ./parameters
 
 pub data Steps {}
@@ -18,12 +18,7 @@ pub Steps is http.Order<Bearer> {
 
     caller = arrived.caller()
     arrived.run(steps, found) catch e {
-      // These end a wait before the transaction that would have checked the token. The library
-      // gives the first, a 503, if it finds that a token has gone during a wait of over 3 s.
-      if (e.cause is :not_started or e.status == 429) and caller is some(:key(token)) {
-        token.check_alone()
-      }
-
+      if caller is some(bearer) { bearer.check_token_if_it_gave_up(e) }
       fail e
     }
   }
