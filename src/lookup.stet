@@ -8,7 +8,6 @@ import server/db { Tx }
 import server/db_query
 import server/http { SignedIn }
 import server/verbs { Verbs }
-import ./abandoned
 import ./access
 import ./callers { Bearer, Viewer }
 import ./cursors { Cursor, Origin, Question }
@@ -16,8 +15,8 @@ import ./labels
 import ./layouts
 import ./leases { Wanted }
 import ./ranking { Match, Rank, View }
+import ./searches
 import ./space { Vector }
-import ./turns
 import ./visibility
 
 // With a time limit of their own, lookups don't count among the requests that the server runs at
@@ -101,12 +100,12 @@ fn answer(caller: SignedIn<Bearer>, query: Query) -> Matches {
   claim before look_up(_, _, asked) { asked == query.lookup() }
 
   lookup = query.lookup()
-  turns.run(caller.id.account(), turn => abandoned.snapshot(turn, tx => {
+  searches.run_in_turn(caller.id.account(), tx => {
     claim before look_up(_, whose, _) { is_viewer_of(caller, whose) }
 
     viewer = callers.viewer(caller, edit tx)
     look_up(edit tx, viewer, lookup)
-  }))
+  })
 }
 
 fn look_up(edit tx: Tx, viewer: Viewer, lookup: Lookup) -> Matches {

@@ -8,7 +8,6 @@ import system
 import server/config
 import server/db { Db, Tx }
 import server/http
-import ./abandoned
 import ./api_keys
 import ./callers { Bearer, Role }
 import ./database
@@ -19,6 +18,7 @@ import ./removal
 import ./request_steps
 import ./rounds
 import ./samples
+import ./searches
 import ./lookup
 import ./endpoints
 import ./labels
@@ -31,7 +31,7 @@ fn add_routes(edit router: http.Router<Bearer>) {
   heartbeats.add_routes(edit router)
   lookup.add_routes(edit router)
   samples.add_routes(edit router)
-  router.background(abandoned.run)
+  router.background(searches.watch_abandoned)
   router.background(rounds.run)
   router.background(frozen.run)
   router.background(purge.run)

@@ -1,23 +1,30 @@
 // A large search can hold a database connection for many seconds. So a lookup waits for its turn
 // before it takes one, and lookups together never have them all.
+//
+// A turn is waiting until turn_counts.stet has room for it, and is then running. It usually ends
+// with its lookup. But if the database may still be working on the search, the turn is abandoned,
+// and counts until searches.stet sees that the search has stopped. It has the same id throughout.
 import error
 import settings
 import tasks
 import server/slots
-import ./places { Places }
+import ./turn_counts { TurnCounts }
 
 const longest_wait = 20s
 
+// Unless it has been abandoned, a turn ends however its lookup does, even if it hadn't started.
+pub unique type Turn { pub readonly id: Int } cleanup Turns.leave(id)
+
 // Runs `look_up` when the key's turn comes, or fails with 429. To keep the line short, only as many
 // of a key's lookups join it as could run.
-pub fn run<R: Owned>(key: Str, look_up: fn(Ticket) -> R fails error.Error) -> R {
+pub fn run<R: Owned>(key: Str, look_up: fn(Turn) -> R fails error.Error) -> R {
   deadline = Clock.monotonic() + longest_wait
-  slots.run_when_free("lookups by {key}", () => places.most_per_key, longest_wait, () => {
-    ticket = Turns.join(key)
-    has_started = started.derive(ticket.number)
-      .wait_until(deadline - Clock.monotonic(), () => Turns.is_running(ticket.number))
+  slots.run_when_free("lookups by {key}", () => turn_counts.most_per_key, longest_wait, () => {
+    turn = Turns.join(key)
+    has_started = turn_started.derive(turn.id)
+      .wait_until(deadline - Clock.monotonic(), () => Turns.is_running(turn.id))
     if not has_started { fail busy() }
-    look_up(ticket)
+    look_up(turn)
   }) else fail busy()
 }
 
@@ -25,90 +32,91 @@ fn busy() -> error.Error {
   error.new(429, "Too many lookups are under way.", code: "busy")
 }
 
-// ## Searches that outlive their lookups
+// ## Abandoned turns
 
-// Keeps this lookup's place taken, even once it has ended, until `free_abandoned` is given `mark`.
-pub fn Ticket.abandon(self, mark: Int) { Turns.abandon(@number, mark) }
+// Has this turn go on counting after its lookup has ended, until `end_abandoned` is given its id.
+pub fn Turn.abandon(self) { Turns.abandon(@id) }
 
-// Waits until some places are kept in that way, and returns their marks, or none at shutdown.
+// Waits until there are some, and returns their ids, or none at shutdown.
 pub fn wait_for_abandoned() -> List<Int>? {
-  if not left_behind.wait_until(() => not Turns.abandoned_marks().is_empty()) { return none }
-  Turns.abandoned_marks()
+  if not turn_abandoned.wait_until(() => not Turns.abandoned_ids().is_empty()) { return none }
+  Turns.abandoned_ids()
 }
 
-pub fn free_abandoned(marks: [Int]) { Turns.free(marks) }
+pub fn end_abandoned(ids: [Int]) { Turns.end_abandoned(ids) }
 
 // ## The line that all keys share
 
-pub locked port Turns = Line { join, is_running, leave, abandon, abandoned_marks, free }
+pub locked port Turns = Line { join, is_running, leave, abandon, abandoned_ids, end_abandoned }
 
-const started = tasks.Notify.new()
-const left_behind = tasks.Notify.new()
+const turn_started = tasks.Notify.new()
+const turn_abandoned = tasks.Notify.new()
 
-// A lookup leaves the line however it ends, and whether or not it had started.
-pub unique type Ticket { number: Int } cleanup Turns.leave(number)
+type Waiter { id: Int, key: Text }
 
-type Waiter { number: Int, key: Text }
-
+// The maps have each turn's key, by its id, and `counts` covers both of them.
 pub type Line {
-  places: Places,
-  running: Map<Int, Text> = Map(),
-  abandoned: Map<Int, Text> = Map(),  // each one's key, by its mark
   waiting: List<Waiter> = [],
-  joined: Int = 0,
+  running: Map<Int, Text> = Map(),
+  abandoned: Map<Int, Text> = Map(),
+  counts: TurnCounts,
+  last_id: Int,
 }
 
 // The database library has 16 connections unless SQL_POOL says otherwise, and keeps two of them
 // from transactions. Lookups may have four fifths of the rest.
-pub fn Line.new(connections: Size) -> Line {
+pub fn Line.new(connections: Size, last_id: Int = 0) -> Line {
   require connections >= 4
 
-  Line { places: Places((connections - 2) * 4 / 5) }
+  Line { counts: TurnCounts((connections - 2) * 4 / 5), last_id }
 }
 
-pub fn line_from_settings() -> Line { Line(settings.int("SQL_POOL", min: 4, max: 256) else 16) }
+// Copies lock their turns' ids in one database, so each counts up from a random number.
+pub fn line_from_settings() -> Line {
+  Line(settings.int("SQL_POOL", min: 4, max: 256) else 16, last_id: Random.below(1 << 62))
+}
 
-fn Line.join(edit self, key: Str) -> Ticket {
-  @joined += 1
-  @waiting.push(Waiter { number: @joined, key })
+fn Line.join(edit self, key: Str) -> Turn {
+  @last_id += 1
+  @waiting.push(Waiter { id: @last_id, key })
   @start_waiters()
-  Ticket { number: @joined }
+  Turn { id: @last_id }
 }
 
-fn Line.is_running(self, number: Int) -> Bool { @running.has(number) }
+fn Line.is_running(self, id: Int) -> Bool { @running.has(id) }
 
-fn Line.leave(edit self, number: Int) {
-  @waiting.retain(waiter => waiter.number != number)
-  if @running.swap_remove(number) is some(key) { @give_back(key) }
+fn Line.leave(edit self, id: Int) {
+  @waiting.retain(waiter => waiter.id != id)
+  if @running.swap_remove(id) is some(key) { @give_back(key) }
 }
 
-fn Line.abandon(edit self, number: Int, mark: Int) {
-  if @running.swap_remove(number) is some(key) {
-    @abandoned[mark] = key
-    left_behind.wake_all()
+fn Line.abandon(edit self, id: Int) {
+  if @running.swap_remove(id) is some(key) {
+    @abandoned[id] = key
+    turn_abandoned.wake_all()
   }
 }
 
-fn Line.abandoned_marks(self) -> List<Int> { @abandoned.keys() }
+fn Line.abandoned_ids(self) -> List<Int> { @abandoned.keys() }
 
-fn Line.free(edit self, marks: [Int]) {
-  for mark in marks {
-    if @abandoned.swap_remove(mark) is some(key) { @give_back(key) }
+fn Line.end_abandoned(edit self, ids: [Int]) {
+  for id in ids {
+    if @abandoned.swap_remove(id) is some(key) { @give_back(key) }
   }
 }
 
 fn Line.give_back(edit self, key: Str) {
-  @places.give_back(key)
+  @counts.give_back(key)
   @start_waiters()
 }
 
-// The key with the fewest running goes first, and then whoever has waited longest. If there's no
-// place for that one, there's none for the others.
+// The key with the fewest turns goes first, and then whoever has waited longest. If there's no room
+// for that one, there's none for the others.
 fn Line.start_waiters(edit self) {
-  while @waiting.find_min_by(waiter => (@places.held_by(waiter.key), waiter.number)) is some(next) {
-    if not @places.try_take(@waiting[next].key) { return }
+  while @waiting.find_min_by(waiter => (@counts.held_by(waiter.key), waiter.id)) is some(next) {
+    if not @counts.try_take(@waiting[next].key) { return }
     waiter = @waiting.remove(next)
-    @running[waiter.number] = waiter.key
-    started.derive(waiter.number).wake_all()
+    @running[waiter.id] = waiter.key
+    turn_started.derive(waiter.id).wake_all()
   }
 }

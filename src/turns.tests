@@ -52,15 +52,21 @@ test "a burst of quick lookups is answered in full while five keys flood the ser
   expect visits.last_items(300).all(one => one.ran and one.waited < 3s)
 }
 
-test "a place that comes free goes to the key that has the fewest" {
+test "a turn that comes free goes to the key that has the fewest" {
   first = List.filled_by(6, i => Call { key: 1, takes: if i < 2 { 5s } else { 29s } })
   later = [(1, 1s), (2, 2s), (2, 3s)].map(((key, at)) => Call { key, at, takes: 29s })
   expect seconds_waited(visit_all(first + later).last_items(3)) == [20, 0, 2]
 }
 
+test "among keys that have as many, it goes to the lookup that has waited longest" {
+  first = List.filled_by(11, key => Call { key, takes: if key == 0 { 10s } else { 29s } })
+  later = List.filled_by(8, i => Call { key: 50 - i, at: 1s * (i + 1), takes: 1s })
+  expect seconds_waited(visit_all(first + later).last_items(8)) == List.filled(8, 9)
+}
+
 type Ending = returns | fails_in_turn | panics | is_canceled
 
-test "however lookups end, running or waiting, their places come back" {
+test "however lookups end, running or waiting, their turns come back" {
   ending = each(Ending.all)
   if ending is :panics { sim.allow_panics(96) }
   _ = tasks.map(
@@ -79,25 +85,33 @@ test "however lookups end, running or waiting, their places come back" {
   expect visit_all(flood(6)).count(one => one.waited == 0s) == 11
 }
 
+// Returns its id.
+fn abandon_a_turn(key: Str) -> Int {
+  run(key, turn => {
+    turn.abandon()
+    turn.id
+  })
+}
+
 test "an abandoned search counts for its key until it's freed, with any size of pool" {
   with Turns = Line(each(16, 256)) {
-    for mark in 0..6 { run("1", turn => turn.abandon(mark)) }
+    ids = List.filled_by(6, _ => abandon_a_turn("1"))
     expect wait_for_abandoned()?.size == 6
     expect not visit(Call { key: 1, takes: 1s }).ran and visit(newcomer).ran
 
-    free_abandoned([0, 1])
+    end_abandoned(ids[..2])
     expect seconds_waited(visit_all(List.filled(3, Call { key: 1, takes: 2s }))).sorted()
       == [0, 0, 2]
   }
 }
 
 test "abandoned searches count for the copy, and a waiting lookup starts when one is freed" {
-  for mark in 0..11 { run("{mark}", turn => turn.abandon(mark)) }
+  ids = List.filled_by(11, key => abandon_a_turn("{key}"))
   (waiter, _) = tasks.all(
     () => visit(newcomer),
     () => {
       _ = tasks.sleep(8s)
-      free_abandoned([3])
+      end_abandoned([ids[3]])
     },
   )
 
@@ -133,5 +147,5 @@ test "whatever is sent, lookups leave connections free, and five keys don't hold
 }
 
 test "with any size of pool, lookups leave a connection for other transactions" {
-  for connections in 4..=256 { expect 1 <= Line(connections).places.size < connections - 2 }
+  for connections in 4..=256 { expect 1 <= Line(connections).counts.size < connections - 2 }
 }

@@ -103,7 +103,7 @@ test "on every route, a request that's waiting for its body gets 401, and change
   })
 }
 
-// A request that reads either table keeps its connection, and any place, until `meanwhile` returns.
+// A request that reads either table keeps its connection, and any turn, until `meanwhile` returns.
 fn with_tables_locked(meanwhile: fn() fails error.Error) {
   var database = test_db.of_scene()
   database.idle_transaction_timeout = none
