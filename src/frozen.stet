@@ -3,10 +3,12 @@
 // freeze lasts. So every copy looks out for such sessions, and ends them.
 import tasks
 import server/db
+import ./rounds
 
-// Together these are a round's lease, so the locks are gone by the time that it ends.
 const pause = 5s
-const longest_stall = 15s
+
+// A stall may be noticed a pause late, and its locks have to be gone by the time of the takeover.
+const longest_stall = rounds.takeover_after - pause
 
 pub fn run() {
   while tasks.sleep(pause) is :woke {

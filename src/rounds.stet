@@ -12,6 +12,10 @@ import ./layouts
 import ./relaxation { Outcome, Round, Start }
 import ./springs { Spring }
 
+// How long a copy may be silent in a round before another takes that round over. This has to leave
+// room within the 30 seconds that README.md promises.
+pub const takeover_after = 20s
+
 pub data Schedule { pause: Duration, relaxation: relaxation.Settings }
 
 pub fn schedule_from_settings() -> Schedule {
@@ -44,7 +48,7 @@ pub fn run() {
     save,
     jobs.Options {
       waits: [1s, 5s, 30s],
-      lease: 20s,  // Another copy has to take over within 30 s (NOTES.md, frozen.stet).
+      lease: takeover_after,
       try_timeout: 10m,
       limits: tasks.Limits { cpu: :total(5m) },
     },
