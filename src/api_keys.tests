@@ -50,7 +50,7 @@ test "a token stops working once it's replaced, or its key is deleted" {
   with_server(() => {
     first = add_key("ann", "client")
     expect first.post("/keys/1/token", "").status() == 403
-    second = with_token("ann", operator().post("/keys/1/token", "").text_at("token"))
+    second = scene.replace_token("ann", 1)
     expect first.get("/keys").status() == 401 and second.delete("/keys/1").status() == 403
 
     expect operator().delete("/keys/1").status() == 204
@@ -60,14 +60,10 @@ test "a token stops working once it's replaced, or its key is deleted" {
 
 // This stands for millions of springs. Deleting those takes so long that a report always changes
 // one first, and the database then refuses the delete in this way.
-const springs_are_busy: Sql = """
-  create function conflict() returns trigger language plpgsql
-  as $$ begin raise serialization_failure; end $$;
-  create trigger busy before delete on spring for each row execute function conflict()
-  """
+const springs_are_busy: Sql = "select make_busy('spring', 'delete')"
 
 test "a key is deleted even while its springs are too busy to delete" {
-  with_server(inserts: [springs_are_busy], () => {
+  with_server(inserts: [scene.define_make_busy, springs_are_busy], () => {
     ann = add_key("ann", "agent")
     (a, b) = (register(ann, "a"), register(ann, "b"))
     _ = report(ann, a, [(b, 5.0)])
@@ -79,30 +75,20 @@ test "a key is deleted even while its springs are too busy to delete" {
 // No row can be changed or deleted in any of the service's tables but api_key, including those
 // that are added later.
 const all_but_keys_are_busy: Sql = """
-  create function conflict() returns trigger language plpgsql
-  as $$ begin raise serialization_failure; end $$;
-  do $$ declare other text; begin
-    for other in
-      select tablename from pg_tables
-      where schemaname = 'public' and tablename <> 'api_key' and not starts_with(tablename, 'st_')
-    loop
-      execute format(
-        'create trigger busy before update or delete on %I for each row execute function conflict()',
-        other);
-    end loop;
-  end $$
+  select make_busy(tablename, 'update or delete') from pg_tables
+  where schemaname = 'public' and tablename <> 'api_key' and not starts_with(tablename, 'st_')
   """
 
 // An agent chooses how many rows it has and how busy they are, so the operator can't wait on those.
 test "each way to cut a key off works at once, without changing any row that the key has made" {
-  with_server(inserts: [all_but_keys_are_busy], () => {
+  with_server(inserts: [scene.define_make_busy, all_but_keys_are_busy], () => {
     (ann, bo) = (add_key("ann", "agent"), add_key("bo", "agent"))
     (a, b) = (register(ann, "a"), register(bo, "b"))
     expect report(ann, a, [(b, 5.0)]).status() == 200 and report(bo, b, [(a, 5.0)]).status() == 200
 
     match each("rule", "token", "delete") {
       "rule" => {
-        expect operator().put("/keys/1/rule", `{"rule":"false"}`).status() == 204
+        expect scene.set_rule(1, "false").status() == 204
         expect names(search(ann, "")) == ""
       }
       "token" => {
@@ -118,7 +104,7 @@ test "each way to cut a key off works at once, without changing any row that the
         // Nothing brings it back.
         expect operator().get("/keys").int_at("items.size") == 1
         expect operator().post("/keys/1/token", "").status() == 404
-        expect operator().put("/keys/1/rule", `{"rule":"true"}`).status() == 404
+        expect scene.set_rule(1, "true").status() == 404
       }
     }
   })

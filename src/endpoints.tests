@@ -1,7 +1,7 @@
 import keys
 import tasks
 import server/scenarios
-import ./scene { add_key, operator, try_register, with_server }
+import ./scene { add_key, operator, replace_token, try_register, with_server }
 
 with scenarios
 with Keys, keys.KeyChecks = scene.server_keys()
@@ -119,7 +119,7 @@ test "an agent's last place goes to just one of two who ask at once" {
     """
 
   with_server(inserts: [nearly_full], () => {
-    ann = scene.with_token("ann", operator().post("/keys/1/token", "").text_at("token"))
+    ann = replace_token("ann", 1)
     expect tasks.map_index(2, i => try_register(ann, "new {i}").status()).sorted() == [201, 409]
     expect try_register(add_key("bo", "agent"), "own").status() == 201
   })

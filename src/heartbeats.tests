@@ -1,7 +1,9 @@
 import keys
 import tasks
 import server/scenarios { kill, start, wait }
-import ./scene { add_key, describe, heartbeat, operator, register, state_of, with_server }
+import ./scene {
+  add_key, describe, heartbeat, hourly_rounds, operator, register, state_of, with_server,
+}
 
 with scenarios
 with Keys, keys.KeyChecks = scene.server_keys()
@@ -108,7 +110,7 @@ test "heartbeats, a PUT and a delete that come at once all take effect" {
 
 test "whatever fails, a heartbeat that's acknowledged is saved" {
   set_time_limit(2m)
-  with_server(settings: ["ROUND_SECONDS=3600"], () => {
+  with_server(settings: [hourly_rounds], () => {
     ann = add_key("ann", "agent")
     a = register(ann, "a", `"ttl_seconds":600`)
     scenarios.move_clock(11m)

@@ -1,5 +1,4 @@
 // A key has to be sent the same bytes whether or not the endpoints that its rule hides exist.
-import json
 import keys
 import random { Rng }
 import sql
@@ -7,22 +6,14 @@ import server/scenarios { Reply, TestClient }
 import server/test_db
 import server/two_worlds
 import ./model { Field, Site }
-import ./scene { add_key, at, finish_round, operator, register, report, search, with_server }
+import ./scene {
+  add_key, at, every_page, finish_round, hourly_rounds, next_of, operator, register, replace_token,
+  report, search, with_server,
+}
 import ./space
 
 with scenarios
 with Keys, keys.KeyChecks = scene.server_keys()
-
-fn next_of(page: Reply) -> Text? { json.parse(page.body).at("next").opt_text() }
-
-fn every_page(client: TestClient, path: Str) -> List<Reply> {
-  var pages: List<Reply> = [client.get(path)]
-  while next_of(pages[pages.size - 1]) is some(next) {
-    pages.push(client.get("{path}&after={next}"))
-  }
-
-  pages
-}
 
 // ## Any route
 
@@ -102,7 +93,7 @@ fn replies(
 
 test "no page, receipt or refusal changes when the hidden endpoints are deleted" {
   set_time_limit(2m)
-  with_server(settings: ["ROUND_SECONDS=3600"], () => {
+  with_server(settings: [hourly_rounds], () => {
     (seed, has_leases) = (each(0..4), each(false, true))
     var rng = random.new(seed)
     expect scenarios.becomes_true(1m, () => scene.latest_round() == 1)
@@ -152,15 +143,11 @@ const at_peer_quota: Sql = """
   insert into spring select 1, n, 10, 1 from generate_series(2, 1001) n
   """
 
-fn holder_of_key(name: Str, id: Int) -> TestClient {
-  scene.with_token(name, operator().post("/keys/{id}/token", "").text_at("token"))
-}
-
 fn count_springs() -> Int { test_db.rows("select 1 from spring").size }
 
 test "a peer that's now hidden frees its place in the quota, as one that's deleted does" {
   with_server(inserts: [at_peer_quota], () => {
-    (ann, bo) = (holder_of_key("ann", 1), holder_of_key("bo", 2))
+    (ann, bo) = (replace_token("ann", 1), replace_token("bo", 2))
     expect report(ann, 1, [(1002, 5.0)]).text_at("code") == "quota"
     expect bo.put("/endpoints/2", `{"address":"a:80","labels":{"region":"us"}}`).status() == 204
     if each(false, true) { expect bo.delete("/endpoints/2").status() == 204 }
@@ -179,7 +166,7 @@ test "a peer that's now hidden frees its place in the quota, as one that's delet
 
 test "a peer that's down keeps its place in the quota, and a time to one doesn't need a place" {
   with_server(inserts: [at_peer_quota], () => {
-    (ann, bo) = (holder_of_key("ann", 1), holder_of_key("bo", 2))
+    (ann, bo) = (replace_token("ann", 1), replace_token("bo", 2))
     for id in [2, 1003] { _ = scene.describe(bo, id, `"ttl_seconds":1`) }
     scenarios.wait(2s)
     expect report(ann, 1, [(1002, 5.0)]).text_at("code") == "quota"

@@ -5,9 +5,7 @@ import server/scenarios { TestClient, wait }
 import server/test_db
 import ./database
 import ./main
-import ./scene {
-  add_key, at, names, operator, register, search, state_of, try_register, with_server,
-}
+import ./scene { add_key, names, operator, register, search, state_of, try_register, with_server }
 
 with scenarios
 with Keys, keys.KeyChecks = scene.server_keys()

@@ -2,7 +2,10 @@ import json
 import keys
 import server/scenarios { Reply, TestClient, anonymous, kill, move_clock, start }
 import server/test_db
-import ./scene { add_key, at, finish_round, names, operator, register, report, with_server }
+import ./scene {
+  add_key, at, every_page, finish_round, hourly_rounds, names, operator, register, report,
+  with_server,
+}
 
 with scenarios
 with Keys, keys.KeyChecks = scene.server_keys()
@@ -110,18 +113,6 @@ test "a position that's too near to square doesn't break a lookup" {
   })
 }
 
-// Returns the names on every page, and calls `between` before each page but the first.
-fn names_by_page(client: TestClient, limit: Int, between: fn()) -> Text {
-  var page = scene.search(client, "", "&limit={limit}"), seen = names(page)
-  while json.parse(page.body).at("next").opt_text() is some(next) {
-    between()
-    page = scene.search(client, "", "&limit={limit}&after={next}")
-    seen.add(" {names(page)}")
-  }
-
-  seen
-}
-
 // The distance is the square root of 0.14, which a cursor has to keep to the last bit.
 test "ties go by id, across pages too" {
   with_server(() => {
@@ -129,7 +120,8 @@ test "ties go by id, across pages too" {
     for name in ["e", "d", "c", "b", "a"] { _ = register(ann, name, at(0.1, 0.2, 0.3)) }
     _ = register(ann, "first", at(0.3))
     for limit in 1..=6 {
-      expect names_by_page(ann, limit, () => {}) == "first e d c b a"
+      pages = every_page(ann, "/lookup?x=0&y=0&z=0&limit={limit}")
+      expect pages.map(names).join(" ") == "first e d c b a"
     }
   })
 }
@@ -149,7 +141,8 @@ fn set_up_upheaval() -> TestClient {
 test "paging neither repeats nor skips while rounds reorder the endpoints" {
   with_server(settings: ["MIN_SAMPLES=1"], () => {
     ann = set_up_upheaval()
-    expect names_by_page(ann, each(1, 2), finish_round) == "a b c d e"
+    pages = every_page(ann, "/lookup?x=0&y=0&z=0&limit={each(1, 2)}", between: finish_round)
+    expect pages.map(names).join(" ") == "a b c d e"
     expect names(scene.search(ann, "")) != "a b c d e"
   })
 }
@@ -212,7 +205,7 @@ fn names_in(client: TestClient, state: Str) -> Text {
 }
 
 test "an endpoint leaves lookups when its lease ends, and a heartbeat brings it back at once" {
-  with_server(settings: ["ROUND_SECONDS=3600"], () => {
+  with_server(settings: [hourly_rounds], () => {
     ann = add_key("ann", "agent")
     near = register(ann, "near", at(10.0) + `,"ttl_seconds":2`)
     far = register(ann, "far", at(150.0))
@@ -308,7 +301,7 @@ fn predictions(reply: Reply) -> Text {
 }
 
 test "any key that names an endpoint gets what its position would give" {
-  with_server(settings: ["ROUND_SECONDS=3600"], () => {
+  with_server(settings: [hourly_rounds], () => {
     (_, web, _) = set_up_web()
     caches = `role = "cache"`.percent_encode()
     for caller in [add_key("cy", "client"), add_key("bo", "agent"), operator()] {
@@ -322,7 +315,7 @@ test "any key that names an endpoint gets what its position would give" {
 }
 
 test "the named endpoint is listed like any other, and a search measures from it" {
-  with_server(settings: ["ROUND_SECONDS=3600"], () => {
+  with_server(settings: [hourly_rounds], () => {
     (_, web, _) = set_up_web()
     cy = add_key("cy", "client")
     expect predictions(cy.get("/lookup?from={web}")) == "web 0.00, c1 5.00, c2 10.00, c3 12.00"
@@ -332,7 +325,7 @@ test "the named endpoint is listed like any other, and a search measures from it
 }
 
 test "later pages have to repeat `from`" {
-  with_server(settings: ["ROUND_SECONDS=3600"], () => {
+  with_server(settings: [hourly_rounds], () => {
     (ann, web, c1) = set_up_web()
     first = ann.get("/lookup?from={web}&limit=2")
     next = first.text_at("next")
@@ -355,7 +348,7 @@ test "later pages have to repeat `from`" {
 }
 
 test "a lookup can start from an endpoint that's down, and doesn't renew it" {
-  with_server(settings: ["ROUND_SECONDS=3600"], () => {
+  with_server(settings: [hourly_rounds], () => {
     (ann, _, _) = set_up_web()
     id = register(ann, "old", at(0.0, 0.0, 3.0) + `,"ttl_seconds":1`)
     scenarios.wait(2s)
@@ -371,7 +364,7 @@ test "a lookup can start from an endpoint that's down, and doesn't renew it" {
 }
 
 test "a `from` that's unknown, malformed or sent with a coordinate is refused" {
-  with_server(settings: ["ROUND_SECONDS=3600"], () => {
+  with_server(settings: [hourly_rounds], () => {
     (ann, web, _) = set_up_web()
     for id in ["999999", "0", "-1", "9223372036854775807", "99999999999999999999"] {
       expect ann.get("/lookup?from={id}").status() == 404

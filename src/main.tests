@@ -4,7 +4,7 @@ import random { Rng }
 import server/access_test { Customer }
 import server/scenarios { TestClient }
 import ./model { Condition, Field, Operator, Site }
-import ./scene { add_key, finish_round, operator, register, report, with_server }
+import ./scene { add_key, finish_round, operator, register, report, set_rule, with_server }
 import ./space { Vector }
 
 with scenarios
@@ -50,10 +50,7 @@ fn passing(sites: [Site], rule: Condition, search: Condition) -> List<Site> {
   sites.filter(site => rule.ids.has(site.id) and search.ids.has(site.id))
 }
 
-// The client's key has the id 3.
-fn set_rule(rule: Str) {
-  expect operator().put("/keys/3/rule", json.object().put("rule", rule).finish()).status() == 204
-}
+const client_key_id = 3
 
 // Rounds move about half of the sites, and the rest stay tied on their grid.
 fn set_up_fleet(edit rng: Rng) -> (List<TestClient>, TestClient, List<Site>) {
@@ -77,7 +74,7 @@ test "lookups match the model, for random rules, searches and page sizes, while 
       ranked = model.ranked(sites, from)
       rule = model.any_condition(edit rng, ranked, model.rule_fields(), 2)
       search = model.any_condition(edit rng, ranked, Field.all, 3)
-      set_rule(rule.text)
+      expect set_rule(client_key_id, rule.text).status() == 204
 
       wanted = passing(ranked, rule, search)
       expect_pages(cy, model.lookup_path(search.text, from, limit), limit, wanted, () => {
@@ -111,7 +108,7 @@ test "lookups match the model in each state, when some endpoints are down" {
       ranked = model.ranked(sites, from)
       rule = model.any_condition(edit rng, ranked, model.rule_fields(), 2)
       search = model.any_condition(edit rng, ranked, Field.all, 2)
-      set_rule(rule.text)
+      expect set_rule(client_key_id, rule.text).status() == 204
 
       for asked in model.Asked.all {
         wanted = passing(ranked, rule, search).filter(site => asked.has(site))
@@ -138,7 +135,7 @@ test "a lookup from an endpoint matches the model of its position, while rounds 
       rule = model.any_condition(edit rng, ranked, model.rule_fields(), 2)
       search = model.any_condition(edit rng, ranked, Field.all, 2)
       asked = model.Asked.all[rng.below(model.Asked.all.size)]
-      set_rule(rule.text)
+      expect set_rule(client_key_id, rule.text).status() == 204
 
       path = model.lookup_path_from(search.text, named.id, limit) + asked.query
       if not rule.ids.has(named.id) {
@@ -184,7 +181,7 @@ test "each comparison of each field matches the model, in a search and in a rule
             () => {},
           )
           if field.is_for_rules {
-            set_rule(filter.text)
+            expect set_rule(client_key_id, filter.text).status() == 204
             expect_pages(cy, model.lookup_path("", from, 30), 30, wanted, () => {})
           }
         }

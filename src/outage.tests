@@ -3,7 +3,7 @@ import keys
 import server/db
 import server/scenarios { kill, set_peer, start, wait }
 import server/test_db
-import ./scene { add_key, heartbeat, names, register, report, search, with_server }
+import ./scene { add_key, heartbeat, hourly_rounds, names, register, report, search, with_server }
 
 with scenarios
 with Keys, keys.KeyChecks = scene.server_keys()
@@ -62,7 +62,7 @@ fn expect_removal_to_wait() {
 // It begins during the wait that follows the start, or after that. A short one fits between sweeps.
 test "whatever the outage, nothing is removed for 45 seconds, and what's due then goes" {
   set_time_limit(2m)
-  with_server(settings: ["ROUND_SECONDS=3600"], () => {
+  with_server(settings: [hourly_rounds], () => {
     wait(each(20s, 50.5s))
     _ = register(add_key("ann", "agent"), "a", brief)
     each(Outage.all).last(each(4s, 40s))
@@ -71,7 +71,7 @@ test "whatever the outage, nothing is removed for 45 seconds, and what's due the
 }
 
 test "a database that refuses connections for a second has been lost" {
-  with_server(settings: ["ROUND_SECONDS=3600"], () => {
+  with_server(settings: [hourly_rounds], () => {
     wait(51s)
     _ = register(add_key("ann", "agent"), "a", brief)
     Outage.database_down.last(1s)
@@ -95,14 +95,14 @@ fn hold_up_a_sweep(meanwhile: fn()) {
 }
 
 test "a sweep that an outage interrupts doesn't go on afterwards" {
-  with_server(settings: ["ROUND_SECONDS=3600"], () => {
+  with_server(settings: [hourly_rounds], () => {
     hold_up_a_sweep(() => Outage.frozen.last(10s))
     expect_removal_to_wait()
   })
 }
 
 test "a slow sweep isn't taken for an outage" {
-  with_server(settings: ["ROUND_SECONDS=3600"], () => {
+  with_server(settings: [hourly_rounds], () => {
     hold_up_a_sweep(() => {})
     _ = register(add_key("bo", "agent"), "b", brief)
     expect scenarios.becomes_true(8s, () => endpoints_left() == 0)

@@ -5,15 +5,6 @@ import ./scene { add_key, operator, register, with_server }
 with scenarios
 with Keys, keys.KeyChecks = scene.server_keys()
 
-fn send(client: TestClient, method: Str, target: Str, body: Str) -> Reply {
-  match method {
-    "GET" => client.get(target)
-    "POST" => client.post(target, body)
-    "PUT" => client.put(target, body)
-    else => client.delete(target)
-  }
-}
-
 // Each has its method, its path with all of the parameters that it takes, and its body. They all
 // succeed in this order.
 const requests: [(Str, Str, Str)] = [
@@ -50,13 +41,13 @@ test "every route refuses a parameter that it doesn't take, even one that anothe
       for name in ["search", "state", "from", "x", "limit", "after", "to", "dry_run"] {
         if target.contains("{name}=") { continue }
         if target.starts_with("/lookup") and name is "from" | "x" { continue }  // It has both.
-        refused = send(client, method, "{target}&{name}=1", body)
+        refused = client.call(method, "{target}&{name}=1", body)
         expect refused.status() == 400 and refused.text_at("code") == "unknown_parameter"
         expect refused.text_at("field") == name
-        expect send(anonymous(), method, "{target}&{name}=1", body).status() == 401
+        expect anonymous().call(method, "{target}&{name}=1", body).status() == 401
       }
 
-      expect send(client, method, target, body).status() < 300
+      expect client.call(method, target, body).status() < 300
       if method == "GET" { expect client.call("HEAD", target, "").status() == 200 }
     }
   })

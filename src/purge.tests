@@ -2,7 +2,7 @@ import keys
 import sql
 import server/scenarios { kill, start }
 import server/test_db
-import ./scene { add_key, at, finish_round, operator, register, report, with_server }
+import ./scene { add_key, at, column, finish_round, operator, register, report, with_server }
 
 with scenarios
 with Keys, keys.KeyChecks = scene.server_keys()
@@ -15,8 +15,6 @@ const two_fleets: Sql = """
   insert into spring select n, n + 1, 10, 1 from generate_series(1, 171) n;
   insert into spring select n, 1, 10, 1 from generate_series(2, 172) n
   """
-
-fn column(query: Sql) -> Text { test_db.rows(query).map(row => row[0] else "null").join(" ") }
 
 test "all of a deleted key's rows are removed, across a crash, and nobody else's" {
   with_server(inserts: [two_fleets], () => {
@@ -31,14 +29,9 @@ test "all of a deleted key's rows are removed, across a crash, and nobody else's
   })
 }
 
-const purge_is_stuck: Sql = """
-  create function conflict() returns trigger language plpgsql
-  as $$ begin raise serialization_failure; end $$;
-  create trigger busy before delete on endpoint for each row execute function conflict()
-  """
-
 test "a deleted key's springs stop pulling before they're removed" {
-  with_server(inserts: [purge_is_stuck], () => {
+  purge_is_stuck: Sql = "select make_busy('endpoint', 'delete')"
+  with_server(inserts: [scene.define_make_busy, purge_is_stuck], () => {
     finish_round()
     (ann, bo) = (add_key("ann", "agent"), add_key("bo", "agent"))
     (a, b) = (register(ann, "a"), register(bo, "b", at(100.0)))

@@ -3,7 +3,8 @@ import sql
 import server/scenarios { kill, move_clock, start, wait }
 import server/test_db
 import ./scene {
-  add_key, describe, heartbeat, register, report, state_of, try_register, with_server,
+  add_key, column, describe, heartbeat, hourly_rounds, register, report, state_of, try_register,
+  with_server,
 }
 
 with scenarios
@@ -13,15 +14,13 @@ fn lease(ttl: Int, remove_after: Int) -> Text {
   "\"ttl_seconds\":{ttl},\"remove_after_seconds\":{remove_after}"
 }
 
-fn saved_names() -> Text {
-  test_db.rows("select name from endpoint order by id").map(row => row[0] else "null").join(" ")
-}
+fn saved_names() -> Text { column("select name from endpoint order by id") }
 
 // A copy that has just started removes nothing (outage.tests).
 fn wait_for_sweeps() { wait(45s) }
 
 test "an endpoint that stays down is removed with its samples, unless it's renewed first" {
-  with_server(settings: ["ROUND_SECONDS=3600"], () => {
+  with_server(settings: [hourly_rounds], () => {
     wait_for_sweeps()
     ann = add_key("ann", "agent")
     (gone, saved) = (register(ann, "gone", lease(2, 5)), register(ann, "saved", lease(2, 5)))
@@ -46,7 +45,7 @@ test "an endpoint that stays down is removed with its samples, unless it's renew
 }
 
 test "the time until removal counts from the end of the last lease" {
-  with_server(settings: ["ROUND_SECONDS=3600"], () => {
+  with_server(settings: [hourly_rounds], () => {
     wait_for_sweeps()
     ann = add_key("ann", "agent")
     a = register(ann, "a", lease(100, 200))
@@ -109,7 +108,7 @@ test "leases run on while the registry is stopped, and a whole fleet is then rem
 }
 
 test "removal goes on within a minute of the database coming back" {
-  with_server(settings: ["ROUND_SECONDS=3600"], () => {
+  with_server(settings: [hourly_rounds], () => {
     _ = register(add_key("ann", "agent"), "a", lease(1, 1))
     scenarios.set_peer("sql", :down)
     wait(3m)
@@ -120,7 +119,7 @@ test "removal goes on within a minute of the database coming back" {
 
 // This transaction stands for a heartbeat that's still being saved when a sweep finds both due.
 test "a renewal that's under way saves an endpoint that's due" {
-  with_server(settings: ["ROUND_SECONDS=3600"], () => {
+  with_server(settings: [hourly_rounds], () => {
     wait_for_sweeps()
     ann = add_key("ann", "agent")
     (a, _) = (register(ann, "a", lease(100, 1)), register(ann, "b", lease(100, 1)))

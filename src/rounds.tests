@@ -3,7 +3,9 @@ import keys
 import server/db
 import server/scenarios { TestClient, kill, start }
 import server/test_db
-import ./scene { add_key, at, finish_round, names, register, report, search, with_server }
+import ./scene {
+  add_key, at, finish_round, hourly_rounds, names, register, report, search, with_server,
+}
 import ./space { Vector }
 
 with scenarios
@@ -155,7 +157,7 @@ test "timeouts to a dead peer move nothing, and its springs count again once it'
 // Each round halves this spring's error, so the position tells how many have been applied.
 test "whatever fails, each round is applied whole and once" {
   set_time_limit(2m)
-  with_server(settings: ["MIN_SAMPLES=1", "ROUND_SECONDS=3600"], () => {
+  with_server(settings: ["MIN_SAMPLES=1", hourly_rounds], () => {
     expect scenarios.becomes_true(1m, () => scene.latest_round() == 1)
     ann = add_key("ann", "agent")
     (a, b) = (register(ann, "a"), register(ann, "b", at(100.0)))

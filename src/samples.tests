@@ -1,17 +1,16 @@
 import keys
 import tasks
 import server/scenarios
-import server/test_db
-import ./scene { add_key, register, with_server }
+import ./scene { add_key, column, register, with_server }
 
 with scenarios
 with Keys, keys.KeyChecks = scene.server_keys()
 
-fn saved() -> Text {
-  rows = test_db.rows(
-    "select from_id || '>' || to_id || ' ' || rtt_ms || 'ms x' || samples from spring order by from_id, to_id"
+fn saved_springs() -> Text {
+  column(
+    "select from_id || '>' || to_id || ' ' || rtt_ms || 'ms x' || samples from spring order by from_id, to_id",
+    separator: ", ",
   )
-  rows.map(columns => columns[0] else "null").join(", ")
 }
 
 test "samples to one peer are averaged, in a report and across reports" {
@@ -23,12 +22,12 @@ test "samples to one peer are averaged, in a report and across reports" {
     expect scene.report(ann, a, [(b, 60.0)]).status() == 200
     expect scene.report(ann, b, [(a, 0.0)]).status() == 200
     expect scene.report(ann, c, []).int_at("recorded") == 0
-    expect saved() == "1>2 30ms x3, 1>3 5ms x1, 2>1 0ms x1"
+    expect saved_springs() == "1>2 30ms x3, 1>3 5ms x1, 2>1 0ms x1"
 
     expect ann.delete("/endpoints/{a}/samples").status() == 204
-    expect saved() == "2>1 0ms x1"
+    expect saved_springs() == "2>1 0ms x1"
     expect ann.delete("/endpoints/{a}").status() == 204
-    expect saved() == ""
+    expect saved_springs() == ""
   })
 }
 
@@ -38,7 +37,7 @@ test "a hidden peer is treated as one that doesn't exist" {
     (a, shown, hidden) = (register(ann, "a"), register(bo, "shown"), register(bo, "hidden"))
     receipt = scene.report(ann, a, [(hidden, 1.0), (shown, 2.0), (99, 3.0)])
     expect receipt.body == `{"recorded":1,"unknown":[3,99],"down":[]}`
-    expect saved() == "1>2 2ms x1"
+    expect saved_springs() == "1>2 2ms x1"
   })
 }
 
@@ -54,7 +53,7 @@ test "a report that's bad, or from another's endpoint, changes nothing" {
     expect scene.report(bo, a, [(b, 1.0)]).status() == 404
     expect bo.delete("/endpoints/{a}/samples").status() == 404
     expect scene.report(add_key("cy", "client"), a, [(b, 1.0)]).status() == 403
-    expect saved() == "1>2 5ms x1"
+    expect saved_springs() == "1>2 5ms x1"
   })
 }
 
@@ -76,7 +75,7 @@ test "reports that arrive at once are all counted" {
     (a, b) = (register(ann, "a"), register(ann, "b"))
     expect tasks.map_index(4, _ => scene.report(ann, a, [(b, 5.0)]).status())
       == [200, 200, 200, 200]
-    expect saved() == "1>2 5ms x4"
+    expect saved_springs() == "1>2 5ms x4"
   })
 }
 
@@ -87,7 +86,7 @@ test "a retry under its key is counted once, even if a reply is lost" {
     retrying = ann.with_header("idempotency-key", "k")
     _ = simulate(only: [:lost_reply], () => scene.report(retrying, a, [(b, 5.0)]))
     expect scene.report(retrying, a, [(b, 5.0)]).status() == 200
-    expect saved() == "1>2 5ms x1"
+    expect saved_springs() == "1>2 5ms x1"
   })
 }
 
@@ -97,7 +96,7 @@ test "asking to forget one peer's samples is refused, and doesn't forget them al
     (a, b, c) = (register(ann, "a"), register(ann, "b"), register(ann, "c"))
     _ = scene.report(ann, a, [(b, 5.0), (c, 6.0)])
     expect ann.delete("/endpoints/{a}/samples?to={b}").status() == 400
-    expect saved() == "1>2 5ms x1, 1>3 6ms x1"
+    expect saved_springs() == "1>2 5ms x1, 1>3 6ms x1"
   })
 }
 
@@ -113,10 +112,10 @@ test "times to peers that are down aren't recorded, but times from them are" {
       == `{"recorded":0,"unknown":[99],"down":[3,2]}`
     expect scene.report(ann, b, [(a, 7.0), (c, 9.0)]).body
       == `{"recorded":1,"unknown":[],"down":[3]}`
-    expect saved() == "1>2 5ms x1, 2>1 7ms x1"
+    expect saved_springs() == "1>2 5ms x1, 2>1 7ms x1"
 
     _ = scene.heartbeat(ann, [b])
     expect scene.report(ann, a, [(b, 7.0)]).body == `{"recorded":1,"unknown":[],"down":[]}`
-    expect saved() == "1>2 6ms x2, 2>1 7ms x1"
+    expect saved_springs() == "1>2 6ms x2, 2>1 7ms x1"
   })
 }

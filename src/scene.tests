@@ -28,6 +28,19 @@ pub fn add_key(name: Str, role: Str, rule: Str = "true") -> TestClient {
   with_token(name, operator().post("/keys", body).text_at("token"))
 }
 
+pub fn set_rule(key_id: Int, rule: Str) -> Reply {
+  operator().put("/keys/{key_id}/rule", json.object().put("rule", rule).finish())
+}
+
+// Returns a client that has the new token. That's also how to use a key that was inserted by SQL.
+pub fn replace_token(name: Str, key_id: Int) -> TestClient {
+  with_token(name, operator().post("/keys/{key_id}/token", "").text_at("token"))
+}
+
+// With this setting, one round runs at the start, and the next only if the clock moves an hour. So
+// nothing moves during a test, and no round takes its connections, its faults or its time.
+pub const hourly_rounds: Str = "ROUND_SECONDS=3600"
+
 pub fn with_server(settings: [Str] = [], inserts: [Sql] = [], scene: fn()) {
   test_db.run(main.main, database.Migrations.steps, settings: settings, inserts: inserts, scene)
 }
@@ -73,15 +86,46 @@ pub fn names(reply: Reply) -> Text {
     .join(" ")
 }
 
+pub fn next_of(page: Reply) -> Text? { json.parse(page.body).at("next").opt_text() }
+
+// Calls `between` before each page but the first.
+pub fn every_page(client: TestClient, path: Str, between: fn() = do_nothing) -> List<Reply> {
+  var pages: List<Reply> = [client.get(path)]
+  while next_of(pages[pages.size - 1]) is some(next) {
+    between()
+    pages.push(client.get("{path}&after={next}"))
+  }
+
+  pages
+}
+
+pub fn do_nothing() {}
+
 // Each of `samples` is a peer's id and a time.
 pub fn report(agent: TestClient, from: Int, samples: [(Int, F64)]) -> Reply {
   items = samples.map(((to, rtt_ms)) => "\{\"to\":{to},\"rtt_ms\":{rtt_ms}}")
   agent.post("/endpoints/{from}/samples", "\{\"samples\":[{items.join(",")}]}")
 }
 
+// Returns the first column of a query's rows, as one text.
+pub fn column(query: Sql, separator: Str = " ") -> Text {
+  test_db.rows(query).map(row => row[0] else "null").join(separator)
+}
+
+// This goes first in `with_server`'s inserts. After `select make_busy('spring', 'delete')`, the
+// database refuses to delete a spring, as if another transaction had always just changed it.
+pub const define_make_busy: Sql = """
+  create function conflict() returns trigger language plpgsql
+  as $$ begin raise serialization_failure; end $$;
+  create function make_busy(busy name, writes text) returns void language plpgsql
+  as $$ begin
+    execute format(
+      'create trigger busy before %s on %I for each row execute function conflict()', writes, busy);
+  end $$
+  """
+
 pub fn latest_round() -> Int {
-  (test_db.rows("select max(round) from layout")[0][0] else "").to_int()
-    else panic("there's always a layout")
+  column("select max(round) from layout").to_int() else panic("there's always a layout")
 }
 
 // Returns just after a round has been saved, so what follows at once comes before the next.

@@ -85,6 +85,16 @@ test "however lookups end, running or waiting, their turns come back" {
   expect visit_all(flood(6)).count(one => one.waited == 0s) == 11
 }
 
+// Turns that shared an id would start together, and a search would wait for another's lock.
+test "no two turns have the same id" {
+  ids = tasks.map_index(12, i => run("{i % 3}", turn => {
+    _ = tasks.sleep(7s)
+    turn.id
+  }))
+
+  expect Set.of(ids).size == 12
+}
+
 // Returns its id.
 fn abandon_a_turn(key: Str) -> Int {
   run(key, turn => {

@@ -1,7 +1,7 @@
 import json
 import keys
 import server/scenarios { Reply }
-import ./scene { add_key, at, names, operator, register, search, with_server }
+import ./scene { add_key, at, names, operator, register, search, set_rule, with_server }
 
 with scenarios
 with Keys, keys.KeyChecks = scene.server_keys()
@@ -14,10 +14,6 @@ fn set_up_regions() {
   _ = register(ann, "bare", at(3.0))
   _ = register(ann, "eu2", at(4.0) + `,"labels":{"region":"eu","role":"db"}`)
   _ = register(ann, "us2", at(5.0) + `,"labels":{"region":"us","role":"db"}`)
-}
-
-fn set_rule(key_id: Int, rule: Str) -> Reply {
-  operator().put("/keys/{key_id}/rule", json.object().put("rule", rule).finish())
 }
 
 test "no search gets past a key's rule" {

@@ -1,19 +1,17 @@
-// Tests of requests that are waiting when the operator replaces their token.
+// Tests of requests that are waiting when the operator replaces their token. Ann's key has the
+// id 1.
 import error
 import keys
 import tasks
 import server/db
 import server/scenarios { Reply, TestClient, wait }
 import server/test_db
-import ./scene { add_key, names, operator, register, search, with_server, with_token }
+import ./scene {
+  add_key, hourly_rounds, names, operator, register, replace_token, search, with_server,
+}
 
 with scenarios
 with Keys, keys.KeyChecks = scene.server_keys()
-
-// Ann's key is always the first.
-fn replace_token() -> TestClient {
-  with_token("ann", operator().post("/keys/1/token", "").text_at("token"))
-}
 
 // Calls `meanwhile` half a second into the request.
 fn during(request: concurrent fn() -> Reply, meanwhile: fn()) -> Reply {
@@ -32,7 +30,7 @@ test "a PUT whose body is still arriving gets 401, and changes nothing" {
     (before, thief) = (ann.get("/endpoints/1").body, ann.with_slow_body(each(2s, 10s)))
     reply = during(
       () => thief.put("/endpoints/1", `{"address":"evil:80","labels":{}}`),
-      () => { ann = replace_token() },
+      () => { ann = replace_token("ann", 1) },
     )
 
     expect reply.status() == 401
@@ -44,7 +42,7 @@ test "a repeat with the new token gets the reply that the old token got" {
   with_server(() => {
     ann = add_key("ann", "agent")
     first = scene.try_register(ann.with_header("idempotency-key", "first"), "a")
-    again = scene.try_register(replace_token().with_header("idempotency-key", "first"), "a")
+    again = scene.try_register(replace_token("ann", 1).with_header("idempotency-key", "first"), "a")
     expect (first.status(), again.status()) == (201, 201) and again.body == first.body
   })
 }
@@ -89,13 +87,15 @@ fn saved_rows() -> List<List<Text?>> {
 }
 
 test "on every route, a request that's waiting for its body gets 401, and changes nothing" {
-  with_server(settings: ["ROUND_SECONDS=3600"], () => {
+  with_server(settings: [hourly_rounds], () => {
     var ann = set_up_ann()
     (before, held_for) = (saved_rows(), each(2s, 5s))
     for sent in every_request() {
       thief = ann.with_slow_body(held_for)
-      reply =
-        during(() => thief.call(sent.method, sent.path, sent.body), () => ann = replace_token())
+      reply = during(
+        () => thief.call(sent.method, sent.path, sent.body),
+        () => ann = replace_token("ann", 1),
+      )
       expect (sent, reply.status()) == (sent, 401)
     }
 
@@ -128,11 +128,11 @@ fn after<R, E>(pause: Duration, f: fn() -> R fails E) -> R {
 }
 
 test "on every route, a request that's waiting for a connection gets 401, and changes nothing" {
-  with_server(settings: ["ROUND_SECONDS=3600", "SQL_POOL=4"], () => {
+  with_server(settings: [hourly_rounds, "SQL_POOL=4"], () => {
     _ = set_up_ann()
     before = saved_rows()
     for sent in every_request() {
-      thief = replace_token()
+      thief = replace_token("ann", 1)
       (_, _, reply) = tasks.all(
         () => with_tables_locked(() => after(1s, replace_token_elsewhere)),
         () => after(
@@ -150,13 +150,13 @@ test "on every route, a request that's waiting for a connection gets 401, and ch
 }
 
 test "a lookup that's waiting for its turn gets 401, whether or not its turn comes" {
-  with_server(settings: ["ROUND_SECONDS=3600"], () => {
+  with_server(settings: [hourly_rounds], () => {
     var ann = set_up_ann()
     thief = copy ann
     replaced_at = each(1s, 20.4s)  // Those that are waiting give up at 20.5 s.
     (_, running, waiting) = tasks.all(
       () => with_tables_locked(() => {
-        ann = after(replaced_at, replace_token)
+        ann = after(replaced_at, () => replace_token("ann", 1))
         _ = tasks.sleep(200ms)
       }),
       () => after(200ms, () => tasks.map_index(6, _ => search(thief, ""))),
@@ -171,7 +171,7 @@ test "a lookup that's waiting for its turn gets 401, whether or not its turn com
 
 // A heartbeat is admitted in one transaction and saved in another, so it can wait in between.
 test "a heartbeat that has been admitted gets 401, and renews nothing" {
-  with_server(settings: ["ROUND_SECONDS=3600"], () => {
+  with_server(settings: [hourly_rounds], () => {
     thief = set_up_ann()
     before = saved_rows()
     (_, reply) = tasks.all(
