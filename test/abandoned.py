@@ -8,10 +8,13 @@ import time
 from concurrent.futures import ThreadPoolExecutor
 
 from relay import Relay
-from service import OPERATOR, add_fleet, add_key, begin_slow_lookup, call, look_up, ports, running, sql, taking_turns, wait_for
+from service import (
+    add_fleet, add_key, begin_slow_lookup, latest_round, look_up, ports, renew, report, running, set_rule, sql,
+    taking_turns, wait_for,
+)
 
 SECONDS = int(sys.argv[1]) if len(sys.argv) > 1 else 10
-LONG = " or ".join(f"version = {n}" for n in range(10, 508))
+LONG_SEARCH = " or ".join(f"version = {n}" for n in range(10, 508))
 
 
 def searches_running():
@@ -21,24 +24,24 @@ def searches_running():
           and state = 'active' and query like '%predicted_ms%'"""))
 
 
-def keep_giving_up(token, until):
+def keep_giving_up(client, until):
     while time.monotonic() < until:
-        connection = begin_slow_lookup(token, ports[0], LONG)
+        connection = begin_slow_lookup(client, ports[0], LONG_SEARCH)
         time.sleep(1)
         connection.close()
 
 
-def check_retries(tokens, seconds, most):
-    """Sends the search from six loops for each token, while others use the server."""
+def check_retries(agent, ids, clients, seconds, most):
+    """Sends the search from six loops for each client, while the agent and the operator use the server."""
     until, counts = time.monotonic() + seconds, []
-    with ThreadPoolExecutor(6 * len(tokens)) as pool:
-        loops = [pool.submit(keep_giving_up, token, until) for token in tokens * 6]
+    with ThreadPoolExecutor(6 * len(clients)) as pool:
+        loops = [pool.submit(keep_giving_up, client, until) for client in clients * 6]
         while time.monotonic() < until:
             counts.append(searches_running())
-            assert call(agent, "POST", "/heartbeats", {"endpoints": ids[:1000]})["renewed"] == 1000
-            assert call(agent, "POST", f"/endpoints/{ids[0]}/samples", {"samples": [{"to": ids[1], "rtt_ms": 5}]})["recorded"] == 1
-            call(OPERATOR, "PUT", "/keys/1/rule", {"rule": "true"}, 204)
-            if len(tokens) <= 5:
+            renew(agent, ids[:1000])
+            report(agent, ids[0], [ids[1]])
+            set_rule(agent, "true")
+            if len(clients) <= 5:
                 assert len(look_up(agent)["items"]) == 20
         for loop in loops:
             loop.result()
@@ -51,19 +54,23 @@ def check_that_searches_stop():
     assert time.monotonic() - began < 30
 
 
-relay = Relay()
-with taking_turns(), running(replicas=1, DATABASE_URL=relay.url):
-    agent, ids = [add_fleet() for _ in range(6)][-1]
-    sql("analyze endpoint")  # Postgres would do so itself within a minute.
-    client = add_key("client", "true")
+def main():
+    relay = Relay()
+    with taking_turns(), running(replicas=1, DATABASE_URL=relay.url):
+        agent, ids = [add_fleet() for _ in range(6)][-1]
+        sql("analyze endpoint")  # Postgres would do so itself within a minute.
+        client = add_key("client", "true")
 
-    first_round = sql("select max(round) from layout")
-    check_retries([client], SECONDS, most=6)
-    assert sql("select max(round) from layout") != first_round
-    check_that_searches_stop()
-
-    # Whatever keeps the database from stopping a search, it counts for its key and for the copy.
-    for tokens, most in [([client], 6), ([add_key("client", "true") for _ in range(15)], 11)]:
-        with relay.deaf():
-            check_retries(tokens, 8, most)
+        first_round = latest_round()
+        check_retries(agent, ids, [client], SECONDS, most=6)
+        assert latest_round() != first_round
         check_that_searches_stop()
+
+        # Whatever keeps the database from stopping a search, it counts for its key and for the copy.
+        for clients, most in [([client], 6), ([add_key("client", "true") for _ in range(15)], 11)]:
+            with relay.deaf():
+                check_retries(agent, ids, clients, 8, most)
+            check_that_searches_stop()
+
+
+main()

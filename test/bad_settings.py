@@ -8,7 +8,7 @@ from service import OPERATOR, sql
 BAD_SETTINGS = {"ADMIN_TOKEN": "a" * 15, "SQL_POOL": "3", "ROUND_SECONDS": "0", "DAMPING": "1.5"}
 
 for name, value in BAD_SETTINGS.items():
-    settings = {**os.environ, "ADMIN_TOKEN": OPERATOR, name: value}
+    settings = {**os.environ, "ADMIN_TOKEN": OPERATOR.token, name: value}
     ended = subprocess.run([os.environ["PROGRAM"]], env=settings, capture_output=True, text=True, timeout=60)
     assert ended.returncode == 2 and name in ended.stderr, ended
     assert sql("select tablename from pg_tables where schemaname not in ('pg_catalog', 'information_schema')") == "", name

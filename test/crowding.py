@@ -6,20 +6,23 @@ import select
 import time
 from concurrent.futures import ThreadPoolExecutor
 
-from service import OPERATOR, add_key, begin_slow_lookup, call, in_parallel, is_up, look_up, ports, running, taking_turns, wait_for
+from service import (
+    OPERATOR, add_key, begin_slow_lookup, call, delete_key, in_parallel, is_up, look_up, ports, register, renew, report,
+    running, set_rule, taking_turns, wait_for,
+)
 
 
 @contextlib.contextmanager
 def flood(keys, each, pause=0):
     """Has new keys send slow searches, and checks that the block ends before any is answered.
 
-    Each key begins `pause` seconds after the last. It gives the block those keys, each with its `id` and `token`.
+    Each key begins `pause` seconds after the last. It gives the block those keys.
     """
-    greedy = [call(OPERATOR, "POST", "/keys", {"name": "greedy", "role": "client", "rule": "true"}, 201) for _ in range(keys)]
+    greedy = [add_key("client", "true") for _ in range(keys)]
     slow = []
     try:
         for key in greedy:
-            slow += [begin_slow_lookup(key["token"], ports[0]) for _ in range(each)]
+            slow += [begin_slow_lookup(key, ports[0]) for _ in range(each)]
             time.sleep(pause)
         time.sleep(1)
         yield greedy
@@ -35,50 +38,54 @@ def flood(keys, each, pause=0):
 def report_and_see_it_applied(agent, ids):
     path = f"/endpoints/{ids[0]}"
     before = call(agent, "GET", path)["samples"]
-    call(agent, "POST", f"{path}/samples", {"samples": [{"to": ids[1], "rtt_ms": 5}]})
+    report(agent, ids[0], [ids[1]])
     wait_for("a round", lambda: call(agent, "GET", path)["samples"] == before + 1)
 
 
 def use_every_other_route(agent, ids, greedy):
-    id = call(agent, "POST", "/endpoints", {"name": "new", "address": "new:80"}, 201)["id"]
+    id = register(agent, "new")
     call(agent, "PUT", f"/endpoints/{id}", {"address": "new:81", "labels": {}}, 204)
-    assert call(agent, "POST", "/heartbeats", {"endpoints": ids})["renewed"] == 1000
+    renew(agent, ids)
     report_and_see_it_applied(agent, [id, ids[0]])
     call(agent, "DELETE", f"/endpoints/{id}/samples", status=204)
     call(agent, "DELETE", f"/endpoints/{id}", status=204)
     call(agent, "GET", "/endpoints")
-    call(greedy["token"], "GET", "/labels")
+    call(greedy, "GET", "/labels")
     call(OPERATOR, "PUT", "/labels/canary", {"kind": "bool"}, 204)
     call(OPERATOR, "GET", "/keys")
     add_key("client", "true")
-    call(OPERATOR, "PUT", f"/keys/{greedy['id']}/rule", {"rule": "id > 0"}, 204)
+    set_rule(greedy, "id > 0")
     assert is_up(ports[0])
 
 
-with taking_turns(), running(replicas=1):
-    agent, client = add_key("agent", "true"), add_key("client", "true")
-    ids = in_parallel(lambda n: call(agent, "POST", "/endpoints", {"name": str(n), "address": "a" * 1000, "ttl_seconds": 3600}, 201)["id"], range(1000))
+def main():
+    with taking_turns(), running(replicas=1):
+        agent, client = add_key("agent", "true"), add_key("client", "true")
+        ids = in_parallel(lambda n: register(agent, n, address="a" * 1000, ttl_seconds=3600), range(1000))
 
-    with flood(keys=1, each=40) as [greedy]:
-        assert len(look_up(client)["items"]) == 20
-        call(OPERATOR, "GET", "/keys")
-        report_and_see_it_applied(agent, ids)
-        assert look_up(client, search="samples = 1")["items"]
-
-    # A whole fleet may share one key, so none of its quick lookups is refused for coming at once.
-    with ThreadPoolExecutor(100) as fleet:
-        assert all(fleet.map(lambda _: look_up(greedy["token"], limit=1)["items"], range(300)))
-
-    with flood(keys=20, each=12) as keys:
-        report_and_see_it_applied(agent, ids)
-        call(OPERATOR, "DELETE", f"/keys/{keys[0]['id']}", status=204)
-
-    # Keys that come one after another each take all that they can.
-    for pause in [0, 0.2]:
-        with flood(keys=5, each=12, pause=pause):
+        with flood(keys=1, each=40) as [greedy]:
             assert len(look_up(client)["items"]) == 20
+            call(OPERATOR, "GET", "/keys")
+            report_and_see_it_applied(agent, ids)
+            assert look_up(client, search="samples = 1")["items"]
 
-    # The last two are more requests than a server runs at once, as well as more than its connections.
-    for keys, each in [(random.randint(2, 30), random.randint(1, 20)), (700, 1), (3, 250)]:
-        with flood(keys, each) as greedy:
-            use_every_other_route(agent, ids, greedy[-1])
+        # A whole fleet may share one key, so none of its quick lookups is refused for coming at once.
+        with ThreadPoolExecutor(100) as fleet:
+            assert all(fleet.map(lambda _: look_up(greedy, limit=1)["items"], range(300)))
+
+        with flood(keys=20, each=12) as keys:
+            report_and_see_it_applied(agent, ids)
+            delete_key(keys[0])
+
+        # Keys that come one after another each take all that they can.
+        for pause in [0, 0.2]:
+            with flood(keys=5, each=12, pause=pause):
+                assert len(look_up(client)["items"]) == 20
+
+        # The last two are more requests than a server runs at once, as well as more than its connections.
+        for keys, each in [(random.randint(2, 30), random.randint(1, 20)), (700, 1), (3, 250)]:
+            with flood(keys, each) as greedy:
+                use_every_other_route(agent, ids, greedy[-1])
+
+
+main()

@@ -10,19 +10,14 @@ import threading
 import time
 from concurrent.futures import ThreadPoolExecutor
 
-from service import add_key, begin_slow_lookup, call, in_parallel, look_up, ports, running, taking_turns, wait_for
+from service import (
+    add_key, begin_slow_lookup, call, in_parallel, look_up, ports, register, renew, report, running, taking_turns,
+    wait_for,
+)
 
 ENDPOINTS = int(sys.argv[1]) if len(sys.argv) > 1 else 2000
 SECONDS = int(sys.argv[2]) if len(sys.argv) > 2 else 20
 DESCRIPTION = {"address": "a" * 1000, "labels": {}, "ttl_seconds": 15, "remove_after_seconds": 1}
-
-
-def register(agent, name, description=DESCRIPTION):
-    return call(agent, "POST", "/endpoints", {"name": str(name), **description}, 201)["id"]
-
-
-def renew(agent, ids):
-    assert call(agent, "POST", "/heartbeats", {"endpoints": ids}) == {"renewed": len(ids), "unknown": []}
 
 
 def meanwhile(chores, work):
@@ -46,7 +41,7 @@ def meanwhile(chores, work):
 
 
 def check_a_lease_on_both_copies(agent):
-    id = register(agent, "brief", {"address": "a:80", "ttl_seconds": 2})
+    id = register(agent, "brief", ttl_seconds=2)
     time.sleep(2)
     assert not any(look_up(agent)["items"] for _ in range(20))
     renew(agent, [id])
@@ -55,7 +50,7 @@ def check_a_lease_on_both_copies(agent):
 
 
 def check_changes_among_heartbeats(agent):
-    ids = [register(agent, n) for n in range(30)]
+    ids = [register(agent, n, **DESCRIPTION) for n in range(30)]
 
     def change_each():
         for id in ids:
@@ -68,10 +63,9 @@ def check_changes_among_heartbeats(agent):
 def check_a_fleet_under_slow_searches(agent):
     ids, newcomer, names = [], add_key("agent", "true"), itertools.count()
 
-    def report():
+    def report_from_any():
         id, *peers = random.sample(ids, 9)
-        receipt = call(agent, "POST", f"/endpoints/{id}/samples", {"samples": [{"to": peer, "rtt_ms": 5} for peer in peers]})
-        assert receipt == {"recorded": 8, "unknown": [], "down": []}, receipt
+        report(agent, id, peers)
 
     def flood():
         keys = [add_key("client", "true") for _ in range(20)]
@@ -82,23 +76,27 @@ def check_a_fleet_under_slow_searches(agent):
                 connection.close()
 
     def fill_and_flood():
-        in_parallel(lambda n: ids.append(register(agent, n)), range(ENDPOINTS))
+        in_parallel(lambda n: ids.append(register(agent, n, **DESCRIPTION)), range(ENDPOINTS))
 
         # Registrations read and write the same table, so they're what a heartbeat could conflict with.
-        meanwhile([(report, 0)] * 4 + [(lambda: register(newcomer, next(names), {"address": "a:80"}), 0.05)] * 2, flood)
+        meanwhile([(report_from_any, 0)] * 4 + [(lambda: register(newcomer, next(names)), 0.05)] * 2, flood)
 
     meanwhile([(lambda at=at: renew(agent, ids[at : at + 1000]), 5) for at in range(0, ENDPOINTS, 1000)], fill_and_flood)
     assert look_up(agent, state="down")["items"] == []
     assert look_up(agent, search="samples > 0")["items"]
 
 
-with taking_turns(), running(replicas=2):
-    agent = add_key("agent", "true")
-    check_a_lease_on_both_copies(agent)
-    check_changes_among_heartbeats(agent)
-    check_a_fleet_under_slow_searches(agent)
+def main():
+    with taking_turns(), running(replicas=2):
+        agent = add_key("agent", "true")
+        check_a_lease_on_both_copies(agent)
+        check_changes_among_heartbeats(agent)
+        check_a_fleet_under_slow_searches(agent)
 
-    # With no more heartbeats, all of them are due within 16 seconds.
-    due = time.monotonic() + 16
-    wait_for("the removals", lambda: not call(agent, "GET", "/endpoints?limit=1")["items"])
-    assert time.monotonic() < due + 60
+        # With no more heartbeats, all of them are due within 16 seconds.
+        due = time.monotonic() + 16
+        wait_for("the removals", lambda: not call(agent, "GET", "/endpoints?limit=1")["items"])
+        assert time.monotonic() < due + 60
+
+
+main()

@@ -4,9 +4,7 @@
 Each search begins with a guess, and the rest is very slow on any endpoint that the guess fits.
 Postgres chooses what to test first by the shapes of the rule and the search, so both vary.
 """
-import time
-
-from service import OPERATOR, add_key, call, in_parallel, look_up, running, taking_turns
+from service import OPERATOR, add_key, best_of_three, call, in_parallel, look_up, register, running, taking_turns
 
 PADDING = "a" * 190
 
@@ -32,34 +30,37 @@ GUESSES = [
     ("predicted_ms < 9", "predicted_ms > 9"),
 ]
 
-SLOW = " or ".join(f'address like "%{PADDING[:90]}{n}"' for n in range(40))
+REST_OF_SEARCH = " or ".join(f'address like "%{PADDING[:90]}{n}"' for n in range(40))
 
 
 def register_hidden(agent, n):
     labels = {"region": "us", "role": "vault", "version": 3, "canary": True}
-    call(agent, "POST", "/endpoints", {"name": f"site-{n}", "address": f"secret-{PADDING}", "labels": labels}, 201)
+    register(agent, f"site-{n}", address=f"secret-{PADDING}", labels=labels)
 
 
-def seconds_to_guess(token, guess):
-    def once():
-        began = time.monotonic()
-        assert look_up(token, search=f"{guess} and ({SLOW})")["items"] == []
-        return time.monotonic() - began
+def seconds_to_guess(key, guess):
+    def search():
+        assert look_up(key, search=f"{guess} and ({REST_OF_SEARCH})")["items"] == []
 
-    return min(once() for _ in range(3))
+    return best_of_three(search)
 
 
-def can_tell(token, right, wrong):
-    return seconds_to_guess(token, right) > 4 * seconds_to_guess(token, wrong) + 0.03
+def can_tell(key, right, wrong):
+    return seconds_to_guess(key, right) > 4 * seconds_to_guess(key, wrong) + 0.03
 
 
-with taking_turns(), running(replicas=1):
-    call(OPERATOR, "PUT", "/labels/canary", {"kind": "bool"}, 204)
-    agent = add_key("agent", "true")
-    in_parallel(lambda n: register_hidden(agent, n), range(600))
-    assert can_tell(OPERATOR, *GUESSES[0]), "the search is too quick to show anything"
+def main():
+    with taking_turns(), running(replicas=1):
+        call(OPERATOR, "PUT", "/labels/canary", {"kind": "bool"}, 204)
+        agent = add_key("agent", "true")
+        assert agent.id == 1, "a rule and a guess name this id"
+        in_parallel(lambda n: register_hidden(agent, n), range(600))
+        assert can_tell(OPERATOR, *GUESSES[0]), "the search is too quick to show anything"
 
-    clients = {rule: add_key("client", rule) for rule in RULES}
-    assert not [rule for rule in RULES if look_up(clients[rule])["items"]], "a rule shows some endpoints"
-    leaks = [(rule, right) for rule in RULES for right, wrong in GUESSES if can_tell(clients[rule], right, wrong)]
-    assert not leaks, f"{len(leaks)} of {len(RULES) * len(GUESSES)} leak: {leaks}"
+        clients = {rule: add_key("client", rule) for rule in RULES}
+        assert not [rule for rule in RULES if look_up(clients[rule])["items"]], "a rule shows some endpoints"
+        leaks = [(rule, right) for rule in RULES for right, wrong in GUESSES if can_tell(clients[rule], right, wrong)]
+        assert not leaks, f"{len(leaks)} of {len(RULES) * len(GUESSES)} leak: {leaks}"
+
+
+main()

@@ -11,7 +11,10 @@ import sys
 import time
 from functools import partial
 
-from service import OPERATOR, add_key, call, in_parallel, look_up, look_up_from, running, wait_for
+from service import (
+    add_key, call, delete_key, in_parallel, look_up, look_up_from, register, report, running, send_registration,
+    send_report, wait_for,
+)
 
 ENDPOINTS = int(sys.argv[1]) if len(sys.argv) > 1 else 1200
 PEERS = int(sys.argv[2]) if len(sys.argv) > 2 else 8
@@ -24,10 +27,9 @@ def timed(what):
     print(f"{what}: {time.monotonic() - began:.2f} s", flush=True)
 
 
-def register(agent, n, status=201):
+def register_site(agent, n):
     labels = {"role": "cache" if n % 2 else "db", "version": n % 5}
-    body = {"name": f"site-{n}", "address": f"site-{n}:80", "labels": labels}
-    return call(agent, "POST", "/endpoints", body, status)
+    return register(agent, f"site-{n}", address=f"site-{n}:80", labels=labels)
 
 
 def position(item):
@@ -59,22 +61,21 @@ def check_lookups(origin, ask, matching, origin_of):
 def run():
     agent, client = add_key("agent", "true"), add_key("client", 'role = "cache"')
     with timed(f"registering {ENDPOINTS} endpoints"):
-        ids = in_parallel(lambda n: register(agent, n)["id"], range(ENDPOINTS))
+        ids = in_parallel(lambda n: register_site(agent, n), range(ENDPOINTS))
     if ENDPOINTS == 10_000:
-        assert register(agent, ENDPOINTS, 409)["code"] == "quota"
+        assert send_registration(agent, "one more", 409)["code"] == "quota"
 
     sites = {id: [random.uniform(0, 200) for _ in range(3)] for id in ids}
 
-    def report(id, peers, status=200):
-        samples = [{"to": peer, "rtt_ms": math.dist(sites[id], sites[peer])} for peer in peers]
-        return call(agent, "POST", f"/endpoints/{id}/samples", {"samples": samples}, status)
+    def distance(id, peer):
+        return math.dist(sites[id], sites[peer])
 
     with timed("the largest report"):
-        assert report(ids[0], ids[1:1001])["recorded"] == 1000
-    assert report(ids[0], [ids[1001]], 409)["code"] == "quota"
+        report(agent, ids[0], ids[1:1001], rtt_ms=distance)
+    assert send_report(agent, ids[0], [ids[1001]], 409)["code"] == "quota"
 
     with timed(f"reports from each to {PEERS} peers"):
-        in_parallel(lambda id: report(id, [p for p in random.sample(ids, PEERS + 1) if p != id][:PEERS]), ids[1:])
+        in_parallel(lambda id: report(agent, id, [p for p in random.sample(ids, PEERS + 1) if p != id][:PEERS], rtt_ms=distance), ids[1:])
     with timed("a round that has every report"):
         wait_for("a round", lambda: not look_up(agent, search=f"samples < {PEERS}")["items"])
 
@@ -87,7 +88,7 @@ def run():
     call(client, "GET", f"/lookup?from={ids[0]}", status=404)  # The client's rule hides it.
 
     with timed("deleting the agent's key"):
-        call(OPERATOR, "DELETE", "/keys/1", status=204)
+        delete_key(agent)
     assert look_up(client)["items"] == []
 
 
