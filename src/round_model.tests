@@ -1,5 +1,5 @@
 // Compares each saved round with a plain model, on drawn fleets. The model is written from
-// NOTES.md, and shares no arithmetic with the server.
+// README.md and NOTES.md, and shares no arithmetic with the server.
 import json
 import keys
 import random { Rng }
