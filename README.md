@@ -119,16 +119,16 @@ So removal would take over its minute if more than about twenty million springs 
 The proofs cover the registry's own arithmetic and choices. They can't see what its SQL does.
 
 **A round that finishes is proved to follow these rules,** for the endpoints and springs that it has read:
-- Every endpoint gets one outcome. Its samples are those of its springs whose ends were both read and up, and its full step is a quarter of their mean force. With no such spring it stays exactly where it is.
+- Every endpoint gets one outcome. Its samples are those of its springs whose ends were both read and up, and its full step is a quarter of their mean force. One that's down, or that no spring touches, stays exactly where it is, with no samples.
 - With fewer samples than the minimum, it takes its damping fraction of that step, and otherwise all of it. Only the edge of the space cuts that short, and rounding adds at most 1e-9 ms on an axis.
 - It moves at most 25 ms, or its damping fraction of that while it has too few samples. That's to within a microsecond, for up to a billion springs.
-- A spring's force is the error in its prediction, but at most 100 ms, to within 1e-6 ms. It never acts the wrong way along an axis where its ends are over two microseconds apart.
+- A spring's force is as large as the error in its prediction, but at most 100 ms, to within 1e-6 ms. It never acts the wrong way along an axis where its ends are over two microseconds apart.
 
 That a round finishes, reads the right rows and settings, and is saved whole and once is only tested. So is the formula for a distance, which the claims share with the code.
 
 **One more sample is proved** to add one to a spring's count, and to leave its length between the old length and the sample, to within rounding. How much it counts for, and that a report saves it to the right spring, are only tested.
 
-**A lookup is proved to ask the database the right question, and to pass on the whole answer:**
+**These parts of a lookup are proved:**
 - It's refused unless it has either a whole number in `from` or all three coordinates, and not a mix.
 - It asks for the `state` that was sent, ranked from the position that was sent or that the database gave for `from`. It uses one round throughout, and only the endpoints that it was given as visible to the caller.
 - A later page is refused unless it has the `from` or position, `state` and search that its `after` records. It uses the round that's recorded there, and records all four again.
@@ -150,7 +150,7 @@ These commands prove the claims, and then run the tests in src/ and the scripts 
     stet prove --thorough
     stet test --thorough --scripts
 
-The scripts in slow/ try larger fleets and longer faults, and take a few minutes each. Stet builds the program and makes an empty database only for scripts in test/, so this copies each one there in turn:
+The scripts in slow/ try larger fleets and longer faults, and take up to five minutes each. Stet builds the program and makes an empty database only for scripts in test/, so this copies each one there in turn:
 
     for name in $(ls slow); do
       cp slow/$name test/ && stet test --scripts --only $name
